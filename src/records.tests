@@ -1,0 +1,33 @@
+test "each kind of record is read" {
+  expect parse("JOB,Mill Lane, north") == :job("Mill Lane, north")
+  expect parse("CTL,A,100,-200.5,50.125")
+    == :control("A", Control { position: Position { east: 100, north: -200.5 }, level: 50.125 })
+  expect parse("STN, A, 1.5, B, 359.9999")
+    == :setup(Setup { control: "A", height: 1.5, backsight: "B", reading: 359.9999 })
+  expect parse("POLE,1.800") == :pole(1.8)
+  expect parse("PT,7,10,90,4.25,FIND coin, bronze ") == :shot(Shot {
+    number: 7,
+    horizontal: 10,
+    zenith: 90,
+    distance: 4.25,
+    code: "FIND coin, bronze",
+  })
+
+  expect parse("FIX,3,5,2") == :correction(HeightCorrection { first: 3, last: 5, pole: 2 })
+  expect parse("DEL,7") == :deletion(7)
+  expect parse("END") == :end
+}
+
+test "a record with the wrong fields is refused with its layout" {
+  expect parse("POLE,1,8") fails BadRecord { reason: `expected POLE,height, but found "POLE,1,8"` }
+  expect parse(each("", "JOB", "PT,1,0,90,4", "END,", "POINT,1")) fails BadRecord { .. }
+}
+
+test "a number that's damaged or out of range is refused" {
+  bad_length = each("", "-0.001", "1.8005", "40000000.001", "nan", "1.8m")
+  expect parse("POLE,{bad_length}") fails BadRecord { .. }
+  expect parse("STN,A,1,B,360.0001") fails BadRecord { .. }
+  expect parse("CTL,A,-40000000.001,0,0") fails BadRecord { .. }
+  expect parse("DEL,-1") fails BadRecord { .. }
+  expect parse("DEL,99999999999999999999") fails BadRecord { .. }
+}

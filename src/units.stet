@@ -1,0 +1,13 @@
+// The measurements in a job. Lengths are exact millimeters, so that rounding can't decide whether
+// two edges touch.
+
+pub type Meters = Decimal(3)
+pub type Degrees = Decimal(4)
+
+// No grid or distance is longer than the way around the Earth.
+pub type Coordinate = Meters where -40_000_000 <= it <= 40_000_000
+pub type Length = Meters where 0 <= it <= 40_000_000
+pub type Angle = Degrees where 0 <= it <= 360
+
+// A place on the site's plan.
+pub data Position { east: Coordinate, north: Coordinate }
