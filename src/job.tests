@@ -1,0 +1,52 @@
+const controls = "JOB,Test\nCTL,A,100,200,50\nCTL,B,100,300,51\nCTL,C,130,240,52\n"
+const set_up = controls + "STN,A,1.5,B,0\nPOLE,1.8\n"
+
+fn places(records: Str) -> List<Text> {
+  Job.parse(set_up + records).points.map(point => {
+    "{point.prism.position.east} {point.prism.position.north} {point.level()}"
+  })
+}
+
+test "a shot is placed by its angles and distance, on either face of the instrument" {
+  expect places("PT,1,90,90,4,\nPT,2,180,60,2,\nPT,3,0,300,2,")
+    == ["104.000 200.000 49.700", "100.000 198.268 50.700", "100.000 198.268 50.700"]
+}
+
+test "a move of the instrument applies only to later shots" {
+  expect places("PT,1,0,90,4,\nSTN,C,1.6,A,10\nPT,2,10,90,5,\nPT,3,100,90,5,")
+    == ["100.000 204.000 49.700", "127.000 236.000 51.800", "126.000 243.000 51.800"]
+}
+
+test "a new pole height applies only to later shots" {
+  expect places("PT,1,0,90,4,\nPOLE,2.5\nPT,2,0,90,4,")
+    == ["100.000 204.000 49.700", "100.000 204.000 49.000"]
+}
+
+test "a byte-order mark, CR LF, blank lines and a repeated control point are accepted" {
+  text = "\u{feff}{set_up}\nCTL,A,100,200,50\nPT,1,0,90,4,\nEND\n\n".replace("\n", "\r\n")
+  expect Job.parse(text).points.size == 1
+}
+
+fn refusal(text: Str) -> Text {
+  _ = Job.parse(text) catch e { return "{e.number}: {e.reason}" }
+  "accepted"
+}
+
+test "a job whose points can't be placed is refused" {
+  expect refusal(controls + "POLE,2\nPT,1,0,90,4,") == "6: point 1 comes before any STN record"
+  expect refusal(controls + "STN,A,1,B,0\nPT,1,0,90,4,")
+    == "6: point 1 comes before any POLE record"
+  expect refusal(controls + "STN,A,1,Z,0") == "5: control point Z has no CTL record yet"
+  expect refusal(controls + "STN,A,1,A,0") == "5: the backsight is at the instrument's own position"
+  expect refusal(controls + "CTL,A,1,2,3") == "5: control point A already has other coordinates"
+  expect refusal(set_up + "PT,1,0,90,40000000,")
+    == "7: point 1 lands more than 40000000 m from zero"
+  expect refusal(set_up + "PT,1,0,90,4,\nPT,1,0,90,5,") == "8: point 1 was already shot"
+}
+
+test "a file holds exactly one job" {
+  expect refusal("\n") == "1: there are no records"
+  expect refusal("POLE,2") == "1: a file must begin with JOB, and hold only one job"
+  expect refusal("JOB,a\nJOB,b") == "2: a file must begin with JOB, and hold only one job"
+  expect refusal("JOB,a\nEND\nPOLE,2") == "3: there's a record after END"
+}
