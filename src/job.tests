@@ -50,3 +50,53 @@ test "a file holds exactly one job" {
   expect refusal("JOB,a\nJOB,b") == "2: a file must begin with JOB, and hold only one job"
   expect refusal("JOB,a\nEND\nPOLE,2") == "3: there's a record after END"
 }
+
+// Writes a level shot for each number.
+fn shots(numbers: [Int]) -> Text { numbers.map(number => "PT,{number},0,90,4,\n").join("") }
+
+fn levels(records: Str) -> Text {
+  Job.parse(set_up + records).points.map(point => "{point.level()}").join(" ")
+}
+
+fn messages(records: Str) -> List<Text> {
+  Job.parse(set_up + records).to_recheck.map(item => item.message())
+}
+
+test "a height correction covers both ends of its range, and no other point" {
+  records = shots([1, 2, 3, 4]) + "FIX,2,3,2\n" + shots([5]) + "END"
+  expect levels(records) == "49.700 49.500 49.500 49.700 49.700"
+  expect messages(records) == []
+}
+
+test "a height correction goes by number, across moves and changes of pole" {
+  records = shots([1, 900]) + "STN,B,1.5,A,0\nPOLE,3\n" + shots([2]) + "FIX,1,2,2"
+  expect levels(records) == "49.500 49.700 50.500"
+}
+
+test "where height corrections overlap, the later one wins" {
+  expect levels(shots([1, 2, 3]) + "FIX,1,3,2\nFIX,2,2,1") == "49.500 50.500 49.500"
+}
+
+test "a height correction never reaches a point that's shot after it" {
+  records = shots([1]) + "FIX,1,2,2\n" + shots([2]) + "END"
+  expect levels(records) == "49.500 49.700"
+  expect messages(records) == [
+    "line 8: the height correction for points 1 to 2 doesn't name a range of points that were "
+      + "already shot",
+  ]
+}
+
+test "a backward range corrects nothing, and is to be rechecked" {
+  records = shots([1, 2]) + "FIX,2,1,2\nEND"
+  expect levels(records) == "49.700 49.700" and messages(records).size == 1
+}
+
+test "a deletion marks only a point that was already shot" {
+  records = shots([1, 2]) + "DEL,1\nDEL,3\n" + shots([3]) + "END"
+  expect Job.parse(set_up + records).points.map(point => point.is_deleted) == [true, false, false]
+  expect messages(records) == ["line 10: point 3 wasn't deleted, since it hadn't been shot"]
+}
+
+test "a job with no END may have been cut short" {
+  expect messages(shots([1])) == ["there's no END record, so the file may have been cut short"]
+}

@@ -1,0 +1,20 @@
+// The things that someone should look at before the trench is backfilled.
+import ./records { HeightCorrection }
+
+pub type Item =
+  | doubtful_correction(line: Int, HeightCorrection)
+  | nothing_to_delete(line: Int, number: Size)
+  | no_end_record
+
+pub fn Item.message(self) -> Text {
+  match self {
+    :doubtful_correction(line, correction) => {
+      "line {line}: the height correction for points {correction.first} to {correction.last} "
+        + "doesn't name a range of points that were already shot"
+    }
+    :nothing_to_delete(line, number) => {
+      "line {line}: point {number} wasn't deleted, since it hadn't been shot"
+    }
+    :no_end_record => "there's no END record, so the file may have been cut short"
+  }
+}
