@@ -1,10 +1,14 @@
 // The things that someone should look at before the trench is backfilled.
+import ./codes { Label }
 import ./records { HeightCorrection }
 
 pub type Item =
   | doubtful_correction(line: Int, HeightCorrection)
   | nothing_to_delete(line: Int, number: Size)
   | no_end_record
+  | unknown_code(number: Size, code: Text)
+  | nothing_to_cancel(Label, number: Size)
+  | no_start(Label, first: Size)
 
 pub fn Item.message(self) -> Text {
   match self {
@@ -16,5 +20,11 @@ pub fn Item.message(self) -> Text {
       "line {line}: point {number} wasn't deleted, since it hadn't been shot"
     }
     :no_end_record => "there's no END record, so the file may have been cut short"
+    :unknown_code(number, code) =>
+      "point {number} has the unknown code \"{code}\", so it stands alone"
+    :nothing_to_cancel(label, number) => "point {number} cancels {label.text()}, which wasn't open"
+    :no_start(label, first) => {
+      "{label.text()} from point {first} has no start code, so earlier points may be missing"
+    }
   }
 }

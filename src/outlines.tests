@@ -1,0 +1,99 @@
+import ./instrument { Prism }
+import ./units { Position }
+
+// Numbers the points from 1. A code that begins with "-" is that of a deleted point.
+fn points_coded(typed: [Text]) -> List<Point> {
+  prism = Prism { position: Position { east: 0, north: 0 }, level: 0 }
+  List.filled_by(typed.size, index => Point {
+    number: index + 1,
+    code: typed[index].trim_prefix("-"),
+    prism,
+    pole: 0,
+    is_deleted: typed[index].starts_with("-"),
+  })
+}
+
+fn numbers(points: [Point]) -> List<Int> { points.map(point => Int(point.number)) }
+
+fn assembled(typed: Str) -> Assembly {
+  assemble(points_coded(typed.split(',').map(code => "{code}")))
+}
+
+fn summary(typed: Str) -> Text {
+  assembly = assembled(typed)
+  parts = assembly.outlines.map(outline => {
+    ending = if outline.is_closed() { "closed" } else { "open" }
+    "{outline.label.text()} {numbers(outline.points)} {ending}; "
+  })
+
+  "{parts.join("")}alone {numbers(assembly.alone)}; canceled {numbers(assembly.canceled)}"
+}
+
+fn messages(typed: Str) -> List<Text> { assembled(typed).to_recheck.map(item => item.message()) }
+
+test "interleaved outlines keep their own points" {
+  typed = "W1 ST,P1 ST,W1,FIND,W2 ST,P1,W1 CL,W2,P1 CL"
+  expect summary(typed)
+    == "W1 [1, 3, 7] closed; P1 [2, 6, 9] closed; W2 [5, 8] open; alone [4]; canceled []"
+  expect messages(typed) == []
+}
+
+test "a cancel takes the whole open outline, and no other" {
+  expect summary("P1 ST,P1 CL,P1 ST,W1 ST,P1,P1 X,P1 ST")
+    == "P1 [1, 2] closed; W1 [4] open; P1 [7] open; alone []; canceled [3, 5, 6]"
+}
+
+test "a second start leaves the first outline open" {
+  expect summary("W1 ST,W1,W1 ST,W1 CL")
+    == "W1 [1, 2] open; W1 [3, 4] closed; alone []; canceled []"
+}
+
+test "a deleted point's code does nothing" {
+  expect summary("P1 ST,-P1 X,-P1 CL,-FIND,P1 CL")
+    == "P1 [1, 5] closed; alone []; canceled [2, 3, 4]"
+}
+
+test "codes that make no sense keep their points, and are to be rechecked" {
+  typed = "P1 ST,P1 CL,P1 X,P1,W1 C"
+  expect summary(typed) == "P1 [1, 2] closed; P1 [4] open; alone [5]; canceled [3]"
+  expect messages(typed) == [
+    `point 5 has the unknown code "W1 C", so it stands alone`,
+    "point 3 cancels P1, which wasn't open",
+    "P1 from point 4 has no start code, so earlier points may be missing",
+  ]
+}
+
+table Typed   | text: Str {
+  wall_start  | "W1 ST"
+  wall        | "W1"
+  wall_close  | "W1 CL"
+  wall_cancel | "W1 X"
+  pit_start   | "P1 ST"
+  pit         | "P1"
+  pit_close   | "P1 CL"
+  pit_cancel  | "P1 X"
+  deleted     | "-W1 CL"
+  find        | "FIND"
+}
+
+// The model takes one label at a time, and cuts its points before a start and after an ending.
+fn model_runs(points: [Point], label: Str) -> List<List<Point>> {
+  var runs: List<List<Point>> = [[]]
+  for point in points.filter(point => point.code.starts_with(label) and not point.is_deleted) {
+    if point.code.ends_with("ST") { runs.push([]) }
+    runs[runs.size - 1].push(point)
+    if point.code.ends_with("CL") or point.code.ends_with("X") { runs.push([]) }
+  }
+
+  runs.filter(run => run.last() is some(last) and not last.code.ends_with("X"))
+}
+
+test "matches a model that takes one label at a time" (typed: List<Typed>) {
+  points = points_coded(typed.map(code => "{code.text}"))
+  runs = (model_runs(points, "W1") + model_runs(points, "P1")).sorted_by(run => run[0].number)
+  assembly = assemble(points)
+  expect assembly.outlines.map(outline => copy outline.points) == runs
+  expect assembly.alone == points.filter(point => point.code == "FIND")
+  expect assembly.canceled
+    == points.filter(point => point.code != "FIND" and not runs.any(run => run.has(point)))
+}
