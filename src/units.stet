@@ -2,6 +2,7 @@
 // two edges touch.
 
 pub type Meters = Decimal(3)
+pub type SquareMeters = Decimal(3)
 pub type Degrees = Decimal(4)
 
 // No grid or distance is longer than the way around the Earth.

@@ -1,0 +1,146 @@
+// Exact geometry on the site's plan. A ring is a list of corners, whose edge i runs from corner i
+// to the next, and from the last back to the first.
+import ./units { Position, SquareMeters }
+
+// Two fractions, s/n and t/n, of any precision.
+spec data Fractions { s: Int, t: Int, n: Int }
+
+// On one axis, s/n of the way from a to b is also t/n of the way from c to d.
+spec fn coincide_on_axis(a: Int, b: Int, c: Int, d: Int, at: Fractions) -> Bool {
+  at.n > 0
+    and 0 <= at.s <= at.n
+    and 0 <= at.t <= at.n
+    and (at.n - at.s) * a + at.s * b == (at.n - at.t) * c + at.t * d
+}
+
+spec fn coincide(a: Position, b: Position, c: Position, d: Position, at: Fractions) -> Bool {
+  coincide_on_axis(a.east.units, b.east.units, c.east.units, d.east.units, at)
+    and coincide_on_axis(a.north.units, b.north.units, c.north.units, d.north.units, at)
+}
+
+// Some point is on both the edge from a to b and the edge from c to d.
+spec fn share_a_point(a: Position, b: Position, c: Position, d: Position) -> Bool {
+  any at: Fractions { coincide(a, b, c, d, at) }
+}
+
+// No two edges share a point, apart from neighbors.
+pub spec fn never_crosses(ring: [Position]) -> Bool {
+  every i in 0..ring.size {
+    every j in i + 2..ring.size { edges_are_apart(ring, i, j) }
+  }
+}
+
+spec fn edges_are_apart(ring: [Position], i: Int, j: Int) -> Bool {
+  if 0 <= i < j < ring.size and not (i == 0 and j == ring.size - 1) {
+    not share_a_point(
+      ring[i],
+      ring[i + 1],
+      ring[j],
+      ring[if j + 1 == ring.size { 0 } else { j + 1 }],
+    )
+  } else {
+    true
+  }
+}
+
+// Twice the area of the triangle in square millimeters, which is negative if it runs clockwise.
+fn turn(a: Position, b: Position, c: Position) -> i128 {
+  i128(b.east.units - a.east.units) * (c.north.units - a.north.units)
+    - i128(b.north.units - a.north.units) * (c.east.units - a.east.units)
+}
+
+// Whether c and d are both strictly on one side of the line through a and b.
+fn are_on_one_side(a: Position, b: Position, c: Position, d: Position) -> Bool {
+  first = turn(a, b, c)
+  second = turn(a, b, d)
+  (first > 0 and second > 0) or (first < 0 and second < 0)
+}
+
+fn spans_overlap(a: Int, b: Int, c: Int, d: Int) -> Bool {
+  min(a, b) <= max(c, d) and min(c, d) <= max(a, b)
+}
+
+// Whether the edge from a to b crosses or touches the one from c to d.
+fn edges_meet(a: Position, b: Position, c: Position, d: Position) -> Bool {
+  claim if share_a_point(a, b, c, d) { result }
+
+  prove every at: Fractions {
+    if coincide(a, b, c, d, at) {
+      spans_overlap(a.east.units, b.east.units, c.east.units, d.east.units)
+        and spans_overlap(a.north.units, b.north.units, c.north.units, d.north.units)
+        and not are_on_one_side(a, b, c, d)
+        and not are_on_one_side(c, d, a, b)
+    }
+  } by {
+    common_value_is_in_both_spans(a.east.units, b.east.units, c.east.units, d.east.units, at)
+    common_value_is_in_both_spans(a.north.units, b.north.units, c.north.units, d.north.units, at)
+    common_point_is_on_the_line(a, b, c, d, at)
+    common_point_is_on_the_line(c, d, a, b, Fractions { s: at.t, t: at.s, n: at.n })
+  }
+
+  spans_overlap(a.east.units, b.east.units, c.east.units, d.east.units)
+    and spans_overlap(a.north.units, b.north.units, c.north.units, d.north.units)
+    and not are_on_one_side(a, b, c, d)
+    and not are_on_one_side(c, d, a, b)
+}
+
+proof fn common_value_is_in_both_spans(a: Int, b: Int, c: Int, d: Int, at: Fractions) {
+  require coincide_on_axis(a, b, c, d, at)
+  claim min(a, b) <= max(c, d) and min(c, d) <= max(a, b)
+
+  blend_is_between(a, b, at.s, at.n)
+  blend_is_between(c, d, at.t, at.n)
+}
+
+// The turns at c and d blend to zero at the common point, so they can't have the same sign.
+proof fn common_point_is_on_the_line(
+  a: Position,
+  b: Position,
+  c: Position,
+  d: Position,
+  at: Fractions,
+) {
+  require coincide(a, b, c, d, at)
+  claim not are_on_one_side(a, b, c, d)
+
+  prove (at.n - at.t) * turn(a, b, c) + at.t * turn(a, b, d) == 0
+
+  blend_is_between(turn(a, b, c), turn(a, b, d), at.t, at.n)
+}
+
+proof fn blend_is_between(a: Int, b: Int, s: Int, n: Int) {
+  require 0 <= s <= n
+  claim n * min(a, b) <= (n - s) * a + s * b <= n * max(a, b)
+}
+
+// Returns the first two edges that cross or touch, and aren't neighbors. An edge that doubles back
+// over its neighbor is found too, unless the ring has only three corners, since it then ends on an
+// edge or passes through a corner.
+pub fn find_crossing(ring: [Position]) -> (Size, Size)? {
+  claim if result is none { never_crosses(ring) }
+
+  for i in 0..ring.size {
+    invariant every done in 0..i {
+      every j in done + 2..ring.size { edges_are_apart(ring, done, j) }
+    }
+
+    for j in i + 2..ring.size {
+      invariant every done in i + 2..j { edges_are_apart(ring, i, done) }
+
+      next = if j + 1 == ring.size { 0 } else { j + 1 }
+      if next != i and edges_meet(ring[i], ring[i + 1], ring[j], ring[next]) { return (i, j) }
+    }
+  }
+
+  none
+}
+
+// Returns the area inside a ring that doesn't cross itself, or none if its corners are all in line.
+pub fn area(ring: [Position]) -> SquareMeters? {
+  var twice_area: i128 = 0
+  for i in 2..ring.size { twice_area += turn(ring[0], ring[i - 1], ring[i]) }
+  if twice_area == 0 { return none }
+
+  // A unit is 1000 square millimeters, and half of one rounds up.
+  SquareMeters.units(Int((twice_area.abs() + 1000) / 2000))
+}

@@ -1,0 +1,60 @@
+import ./units { Meters }
+
+fn at(east_mm: Int, north_mm: Int) -> Position {
+  Position { east: Meters.units(east_mm), north: Meters.units(north_mm) }
+}
+
+fn ring_of(corners: [(Int, Int)]) -> List<Position> {
+  corners.map(((east, north)) => at(east * 1000, north * 1000))
+}
+
+test "a concave ring has the same area in either direction" {
+  ring = ring_of([(0, 0), (4, 0), (4, 1), (1, 1), (1, 3), (0, 3)])
+  expect find_crossing(ring) is none
+  expect area(ring) == 6 and area(ring.reversed()) == 6
+}
+
+test "an area is rounded to the nearest thousandth" {
+  expect area([at(0, 0), at(1, 0), at(0, 2999)]) == 0.001
+  expect area([at(0, 0), at(1, 0), at(0, 3000)]) == 0.002
+}
+
+test "corners in line have no area" { expect area(ring_of([(0, 0), (2, 2), (1, 1)])) is none }
+
+test "the largest ring has an exact area" {
+  far = 40_000_000
+  ring = ring_of([(-far, -far), (far, -far), (far, far), (-far, far)])
+  expect find_crossing(ring) is none and area(ring) == 6_400_000_000_000_000
+}
+
+test "crossing, touching and doubling back are all found" {
+  expect find_crossing(ring_of([(0, 0), (2, 2), (2, 0), (0, 2)])) == (0, 2)
+  expect find_crossing(ring_of([(0, 0), (2, 0), (0, 2), (2, 2)])) == (1, 3)
+  expect find_crossing(ring_of([(0, 0), (4, 0), (4, 2), (2, 0), (0, 2)])) == (0, 2)
+  expect find_crossing(ring_of([(0, 0), (4, 0), (2, 0), (2, 2)])) == (0, 2)
+}
+
+test "a miss by a millimeter on a national grid isn't a crossing" {
+  (east, north) = (32_500_000_000, 5_800_000_000)
+  corners = [(0, 0), (4000, 0), (4000, 2000), (2000, 1), (0, 2000)]
+  expect find_crossing(corners.map(((x, y)) => at(east + x, north + y))) is none
+}
+
+// Walks along an edge in steps of 1/840. Edges on a grid of 3 by 3 can only meet at such a step,
+// since the fraction's denominator is at most 8.
+fn steps_along(from: Int, to: Int) -> Set<(Int, Int)> {
+  Set.of(List.filled_by(841, step => {
+    ((840 - step) * (from / 3) + step * (to / 3), (840 - step) * (from % 3) + step * (to % 3))
+  }))
+}
+
+test "any two edges on a small grid meet just when walking along them finds a common point" {
+  places = List.filled_by(9, place => at(place / 3, place % 3))
+  walks = List.filled_by(81, edge => steps_along(edge / 9, edge % 9))
+  for i, first in walks {
+    for j, second in walks {
+      expect edges_meet(places[i / 9], places[i % 9], places[j / 9], places[j % 9])
+        == first.has_any(second)
+    }
+  }
+}
