@@ -1,0 +1,41 @@
+import ./codes { Label }
+import ./instrument { Prism }
+import ./units { Meters }
+
+// The points are numbered from 1, and the last one has `last_code`.
+fn extent_of(places: [(Int, Int)], last_code: Str = "P1 CL") -> Extent {
+  points = List.filled_by(places.size, index => {
+    (east, north) = places[index]
+    position = Position { east: Meters.units(east * 1000), north: Meters.units(north * 1000) }
+    code = if index == places.size - 1 { last_code } else { "P1" }
+    Point { number: index + 1, code, prism: Prism { position, level: 0 }, pole: 0 }
+  })
+
+  Feature(Outline { label: Label { kind: :pit, number: 1 }, points }).extent
+}
+
+test "a closed outline gets its area" { expect extent_of([(0, 0), (3, 0), (0, 4)]) == :area(6) }
+
+test "an outline with no close code gets no area, even if it's back at its start" {
+  expect extent_of([(0, 0), (3, 0), (0, 4), (0, 0)], "P1") == :flawed(:never_closed)
+}
+
+test "a corner may be shot twice in a row, and the close may be on the first corner" {
+  expect extent_of([(0, 0), (0, 0), (3, 0), (3, 0), (0, 4), (0, 0), (0, 0)]) == :area(6)
+}
+
+test "a crossing names its edges by their points' numbers" {
+  expect extent_of([(0, 0), (0, 0), (2, 0), (0, 2), (3, 3)])
+    == :flawed(:crosses_itself(Edge { from: 3, to: 4 }, Edge { from: 5, to: 1 }))
+}
+
+test "a figure of eight that meets at a corner gets no area" {
+  expect extent_of([(0, 0), (1, 1), (2, 2), (2, 0), (1, 1), (0, 3)])
+    is :flawed(:crosses_itself(_, _))
+}
+
+test "a point or a line encloses nothing" {
+  expect extent_of([(0, 0)]) == :flawed(:encloses_nothing)
+  expect extent_of([(0, 0), (1, 1)]) == :flawed(:encloses_nothing)
+  expect extent_of([(0, 0), (2, 2), (1, 1)]) == :flawed(:encloses_nothing)
+}
