@@ -55,8 +55,7 @@ class Writer:
 
     def _record(self, kind, *fields):
         fields = [str(field) for field in fields]
-        before_free_text = fields[:-1] if kind in ("JOB", "PT") else fields
-        if any("," in field for field in before_free_text):
+        if any("," in field for field in fields):
             raise ValueError(f"a comma in a {kind} record's field")
         if any("\n" in field or "\r" in field for field in fields):
             raise ValueError(f"a line break in a {kind} record")
@@ -80,7 +79,7 @@ def read(text):
     controls, points, outlines, open_outlines = {}, {}, [], {}
     instrument = pole = None
     for line in text.removeprefix("\ufeff").split("\n"):
-        kind, *fields = [field.strip() for field in line.split(",", 5)]
+        kind, *fields = [field.strip() for field in line.split(",")]
         if kind == "CTL":
             controls[fields[0]] = [float(field) for field in fields[1:]]
         elif kind == "STN" and instrument is None:

@@ -1,12 +1,15 @@
 // survey [FILE]
 //
-// Reads a survey job, and prints its points.
+// Reads a survey job, and prints its features and a list to recheck before backfilling.
 import cli
 import io
 import system
 import ./job { Job }
+import ./report
+import ./survey { Survey }
 
-// Reads a survey job from FILE or standard input, and prints its points.
+// Reads a survey job from FILE or standard input, and prints its features and a list to recheck
+// before backfilling. Exits with 1 if there's anything on that list.
 data Options { file: cli.File? }
 
 Options is cli.Cli { file as "FILE" }
@@ -21,17 +24,13 @@ fn read_text(file: cli.File?) -> Text {
 fn run(options: Options) -> u8 {
   text = read_text(options.file)
   parsed = Job.parse(text) catch e { fail Failure.bad_input("line {e.number}: {e.reason}") }
-  output = parsed.points
-    .map(point => {
-      "{point.number} {point.prism.position.east} {point.prism.position.north} {point.level()}\n"
-    })
-    .join("")
-
+  surveyed = Survey(parsed)
+  output = report.text(surveyed)
   io.with_stdout(printer => printer(output)) catch e {
     fail Failure.lost_output("the output is incomplete: {e}")
   }
 
-  0
+  if surveyed.to_recheck.is_empty() { 0 } else { 1 }
 }
 
 fn report_error(exit_code: u8, message: Str) -> u8 {

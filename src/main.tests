@@ -4,14 +4,18 @@ import server/scenarios { CommandResult, run_command, start_command, write_file 
 const one_point = "JOB,Test\nCTL,A,100,200,50\nCTL,B,100,300,51\nSTN,A,1.5,B,0\nPOLE,1.8\n"
   + "PT,1,90,90,4,LEVEL\nEND\n"
 
+const mill_lane: [u8] = embed "../examples/mill-lane.job"
+const mill_lane_report: [u8] = embed "../examples/mill-lane.txt"
+
 fn with_tool(scene: fn()) {
   scenarios.run(main, autostart: false, files: [("job", one_point)], scene)
 }
 
 test "a job is read from a file or standard input" with scenarios {
   with_tool(() => {
-    expect run_command("job") == CommandResult { stdout: "1 104.000 200.000 49.700\n" }
-    expect run_command("", input: one_point) == run_command("job")
+    result = run_command("job")
+    expect result.exit_code == 0 and result.stdout.contains("1      104.000      200.000    49.700")
+    expect run_command("", input: one_point) == result
   })
 }
 
@@ -36,4 +40,32 @@ test "a reader that goes away ends the tool with 141" with scenarios {
     process.close_output()
     expect process.wait_for_exit(1m) == 141
   })
+}
+
+test "a job with moves, corrections and mistakes gets its report, and exits with 1" with scenarios {
+  with_tool(() => {
+    write_file("mill-lane.job", mill_lane)
+    expect run_command("mill-lane.job")
+      == CommandResult { exit_code: 1, stdout: mill_lane_report.utf8_lossy() }
+  })
+}
+
+test "a code can't send control characters to the terminal" with scenarios {
+  with_tool(() => {
+    output = run_command("", input: one_point.replace("LEVEL", "\x1b[2J")).stdout
+    expect output.contains("\u{fffd}[2J") and not output.contains("\x1b")
+  })
+}
+
+// Changes one byte of a valid job, or cuts the job short there.
+test "a damaged job is refused, or has all its shots listed" (position: u16, new_byte: u8?) {
+  var input = copy mill_lane
+  index = Int(position) % input.size
+  if new_byte is some(byte) { input[index] = byte } else { input.truncate(index) }
+  text = input.utf8_lossy()
+  parsed = Job.parse(text) catch _ { return }
+  surveyed = Survey(parsed)
+  outlined = surveyed.features.sum(feature => feature.outline.points.size)
+  expect outlined + surveyed.alone.size + surveyed.canceled.size == text.count("PT,")
+  expect report.text(surveyed).starts_with("Job: ")
 }

@@ -3,7 +3,10 @@ import ./codes { Action, Label }
 import ./job { Point }
 import ./recheck
 
-pub data Outline { label: Label, points: List<Point> }
+pub data Outline { label: Label, points: List<Point> } where not points.is_empty()
+
+// A label can be used again, so it takes the first point too to say which outline is meant.
+pub fn Outline.name(self) -> Text { "{@label.text()} from point {@points[0].number}" }
 
 pub fn Outline.is_closed(self) -> Bool { @ends_with(:close) }
 
@@ -93,15 +96,14 @@ fn without_canceled_outlines(assembly: Assembly) -> Assembly {
 
   var kept = Assembly { ..assembly, outlines: [] }
   for outline in assembly.outlines {
-    first = outline.points[0].number
     if outline.ends_with(:cancel) {
       if outline.points.size == 1 {
-        kept.to_recheck.push(:nothing_to_cancel(outline.label, first))
+        kept.to_recheck.push(:nothing_to_cancel(outline.label, outline.points[0].number))
       }
 
       kept.canceled.extend(outline.points)
     } else {
-      if not outline.has_start() { kept.to_recheck.push(:no_start(outline.label, first)) }
+      if not outline.has_start() { kept.to_recheck.push(:no_start(outline.name())) }
       kept.outlines.push(outline)
     }
   }

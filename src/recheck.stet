@@ -1,5 +1,6 @@
 // The things that someone should look at before the trench is backfilled.
 import ./codes { Label }
+import ./features { Flaw }
 import ./records { HeightCorrection }
 
 pub type Item =
@@ -8,7 +9,8 @@ pub type Item =
   | no_end_record
   | unknown_code(number: Size, code: Text)
   | nothing_to_cancel(Label, number: Size)
-  | no_start(Label, first: Size)
+  | no_start(outline: Text)
+  | no_area(outline: Text, Flaw)
 
 pub fn Item.message(self) -> Text {
   match self {
@@ -23,8 +25,7 @@ pub fn Item.message(self) -> Text {
     :unknown_code(number, code) =>
       "point {number} has the unknown code \"{code}\", so it stands alone"
     :nothing_to_cancel(label, number) => "point {number} cancels {label.text()}, which wasn't open"
-    :no_start(label, first) => {
-      "{label.text()} from point {first} has no start code, so earlier points may be missing"
-    }
+    :no_start(outline) => "{outline} has no start code, so earlier points may be missing"
+    :no_area(outline, flaw) => "{outline} {flaw.text()}"
   }
 }

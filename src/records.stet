@@ -19,10 +19,12 @@ pub type Record =
 // Says why a record can't be used.
 pub data BadRecord { reason: Text }
 
+// No field may hold a comma. If a note could, a lost line break would let it swallow the next
+// record.
 pub fn parse(line: Str) -> Record {
   fields = line.split(',').map(field => field.trim())
   match fields {
-    ["JOB", _, ..] => :job(text_from_field(line, 1))
+    ["JOB", name] => :job(name)
     ["CTL", name, east, north, level] => {
       position = Position { east: coordinate(east), north: coordinate(north) }
       :control(name, Control { position, level: coordinate(level) })
@@ -31,12 +33,12 @@ pub fn parse(line: Str) -> Record {
       :setup(Setup { control, height: length(height), backsight, reading: angle(reading) })
     }
     ["POLE", height] => :pole(length(height))
-    ["PT", number, horizontal, zenith, distance, _, ..] => :shot(Shot {
+    ["PT", number, horizontal, zenith, distance, code] => :shot(Shot {
       number: point_number(number),
       horizontal: angle(horizontal),
       zenith: angle(zenith),
       distance: length(distance),
-      code: text_from_field(line, 5),
+      code,
     })
     ["FIX", first, last, height] => :correction(HeightCorrection {
       first: point_number(first),
@@ -59,11 +61,6 @@ table layout(kind: Str) -> Str {
   "DEL"  => "DEL,number"
   "END"  => "END"
   else   => "JOB, CTL, STN, POLE, PT, FIX, DEL or END"
-}
-
-// A job's name and a shot's code run to the end of the line, and may have commas in them.
-fn text_from_field(line: Str, index: Size) -> Text {
-  line.split(',').list()[index..].join(",").trim()
 }
 
 fn expected(wanted: Str, found: Str) -> BadRecord {

@@ -1,16 +1,16 @@
 test "each kind of record is read" {
-  expect parse("JOB,Mill Lane, north") == :job("Mill Lane, north")
+  expect parse("JOB,Mill Lane") == :job("Mill Lane")
   expect parse("CTL,A,100,-200.5,50.125")
     == :control("A", Control { position: Position { east: 100, north: -200.5 }, level: 50.125 })
   expect parse("STN, A, 1.5, B, 359.9999")
     == :setup(Setup { control: "A", height: 1.5, backsight: "B", reading: 359.9999 })
   expect parse("POLE,1.800") == :pole(1.8)
-  expect parse("PT,7,10,90,4.25,FIND coin, bronze ") == :shot(Shot {
+  expect parse("PT,7,10,90,4.25,FIND bronze coin ") == :shot(Shot {
     number: 7,
     horizontal: 10,
     zenith: 90,
     distance: 4.25,
-    code: "FIND coin, bronze",
+    code: "FIND bronze coin",
   })
 
   expect parse("FIX,3,5,2") == :correction(HeightCorrection { first: 3, last: 5, pole: 2 })
@@ -21,6 +21,12 @@ test "each kind of record is read" {
 test "a record with the wrong fields is refused with its layout" {
   expect parse("POLE,1,8") fails BadRecord { reason: `expected POLE,height, but found "POLE,1,8"` }
   expect parse(each("", "JOB", "PT,1,0,90,4", "END,", "POINT,1")) fails BadRecord { .. }
+}
+
+test "two records that ran together are refused" {
+  expect parse("PT,8,0,90,4,FIND coin STN,B,1.6,A,270") fails BadRecord { .. }
+  expect parse("PT,1,0,90,2,T1 ST\0PT,2,0,90,8,T1") fails BadRecord { .. }
+  expect parse("JOB,Mill Lane CTL,A,1,2,3") fails BadRecord { .. }
 }
 
 test "a number that's damaged or out of range is refused" {

@@ -23,7 +23,7 @@ def start_job():
 class WriterTest(unittest.TestCase):
     def test_writes_each_record(self):
         job = start_job()
-        self.assertEqual(job.shot(-0.00001, 90, 4, "FIND coin, bronze"), 1)
+        self.assertEqual(job.shot(-0.00001, 90, 4, "FIND bronze coin"), 1)
         job.correct_pole(1, 1, 2)
         job.delete(1)
         job.end()
@@ -35,7 +35,7 @@ class WriterTest(unittest.TestCase):
                 "CTL,B,100.000,300.000,51.000",
                 "STN,A,1.500,B,0.0000",
                 "POLE,1.800",
-                "PT,1,0.0000,90.0000,4.000,FIND coin, bronze",
+                "PT,1,0.0000,90.0000,4.000,FIND bronze coin",
                 "FIX,1,1,2.000",
                 "DEL,1",
                 "END",
@@ -44,6 +44,7 @@ class WriterTest(unittest.TestCase):
 
     def test_refuses_text_that_would_break_a_record(self):
         self.assertRaises(ValueError, start_job().control, "A,B", 0, 0, 0)
+        self.assertRaises(ValueError, start_job().shot, 0, 90, 1, "FIND coin, bronze")
         self.assertRaises(ValueError, start_job().shot, 0, 90, 1, "FIND\nDEL,1")
 
 

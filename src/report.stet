@@ -1,0 +1,52 @@
+// Lays out a survey for people to read.
+import printf
+import ./features { Feature }
+import ./job { Point }
+import ./survey { Survey }
+
+pub fn text(survey: Survey) -> Text {
+  var lines: List<Text> = ["Job: {survey.name}"]
+  lines.extend(heading("Recheck before backfilling", survey.to_recheck.size))
+  for item in survey.to_recheck { lines.push("  {item.message()}") }
+
+  lines.extend(heading("Features", survey.features.size))
+  for feature in survey.features {
+    lines.push("  {summary(feature)}")
+    lines.extend(point_table(feature.outline.points))
+  }
+
+  lines.extend(heading("Standing alone", survey.alone.size))
+  lines.extend(point_table(survey.alone))
+  lines.extend(heading("Canceled", survey.canceled.size))
+  lines.extend(point_table(survey.canceled))
+
+  // Names and codes come from the file, and mustn't be able to drive the terminal.
+  lines.map(line => printf.replace_control_chars(line) + "\n").join("")
+}
+
+fn heading(title: Str, count: Size) -> List<Text> { ["", "{title}: {count}"] }
+
+fn summary(feature: Feature) -> Text {
+  label = feature.outline.label
+  match feature.extent {
+    :area(area) => "{label.text()}, {label.kind.title}, area {area} m2"
+    :flawed(flaw) => "{label.text()}, {label.kind.title}, no area: it {flaw.text()}"
+  }
+}
+
+fn point_table(points: [Point]) -> List<Text> {
+  if points.is_empty() { return [] }
+  var rows: List<Text> = [row("point", "east", "north", "level", "code")]
+  for point in points {
+    place = point.prism.position
+    code = if point.is_deleted { "{point.code} (deleted)" } else { point.code }
+    rows.push(row("{point.number}", "{place.east}", "{place.north}", "{point.level()}", code))
+  }
+
+  rows
+}
+
+fn row(number: Str, east: Str, north: Str, level: Str, code: Str) -> Text {
+  place = "{east.pad_start(12)} {north.pad_start(12)} {level.pad_start(9)}"
+  "  {number.pad_start(7)} {place}  {code}".trim_end()
+}

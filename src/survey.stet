@@ -1,0 +1,46 @@
+// All that's been worked out from a job, ready to print.
+import ./features { Feature }
+import ./job { Job, Point }
+import ./outlines { times_in }
+import ./recheck
+
+pub data Survey {
+  name: Text,
+  features: List<Feature>,
+  alone: List<Point>,
+  canceled: List<Point>,
+  to_recheck: List<recheck.Item>,
+}
+
+spec fn times_listed(survey: Survey, point: Point) -> Int {
+  survey.features.sum(feature => times_in(feature.outline.points, point))
+    + times_in(survey.alone, point)
+    + times_in(survey.canceled, point)
+}
+
+pub fn Survey.new(job: Job) -> Survey {
+  // Every point is in a feature, stands alone or is listed as canceled, and only one of those.
+  claim every point: Point { times_listed(result, point) == times_in(job.points, point) }
+
+  // Every feature that has no area is on the list to recheck.
+  claim every feature in result.features {
+    if feature.extent is :flawed(flaw) {
+      result.to_recheck.has(:no_area(feature.outline.name(), flaw))
+    }
+  }
+
+  assembly = outlines.assemble(job.points)
+  measured = assembly.outlines.map(outline => Feature(outline))
+  var to_recheck = job.to_recheck + assembly.to_recheck
+  for feature in measured {
+    if feature.extent is :flawed(flaw) { to_recheck.push(:no_area(feature.outline.name(), flaw)) }
+  }
+
+  Survey {
+    name: job.name else panic("a job that was parsed has a name"),
+    features: measured,
+    alone: assembly.alone,
+    canceled: assembly.canceled,
+    to_recheck,
+  }
+}
