@@ -1,4 +1,5 @@
 Job: Mill Lane
+Old reader: not compared, since the instrument was moved
 
 Recheck before backfilling: 1
   W1 from point 5 was never closed

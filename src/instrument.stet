@@ -1,6 +1,6 @@
 // Turns the instrument's angles and distances into places on the site's grid.
 import ./records { Control, Setup, Shot }
-import ./units { Coordinate, Degrees, Meters, Position }
+import ./units { Coordinate, Degrees, Meters, Position, float }
 
 // `orientation` is the grid bearing, in radians, at which the horizontal circle reads zero.
 pub type Instrument { control: Control, height: Meters, orientation: F64 }
@@ -40,5 +40,4 @@ fn moved(from: Meters, offset: F64) -> Coordinate? {
   Coordinate.of(from + try Meters.from_float(offset, :half_even))
 }
 
-fn float(meters: Meters) -> F64 { F64(meters.units) / 1000.0 }
 fn radians(degrees: Degrees) -> F64 { (F64(degrees.units) / 10_000.0).to_radians() }

@@ -14,6 +14,9 @@ pub type Job {
   pub readonly name: Text? = none,
   pub readonly points: List<Point> = [],  // in the order that they were shot
   pub readonly to_recheck: List<recheck.Item> = [],
+  pub readonly setups: Set<Setup> = Set(),
+  pub readonly pole_heights: Set<Length> = Set(),
+  pub readonly has_height_corrections: Bool = false,
   has_ended: Bool = false,
   numbers: Set<Size> = Set(),
   controls: Map<Text, Control> = Map(),
@@ -67,8 +70,14 @@ fn Job.add(edit self, record: Record, line: Int) {
   match record {
     :job(name) => @name = name
     :control(name, control) => @add_control(name, control)
-    :setup(setup) => @instrument = @set_up(setup)
-    :pole(height) => @pole = height
+    :setup(setup) => {
+      @instrument = @set_up(setup)
+      @setups.add(setup)
+    }
+    :pole(height) => {
+      @pole = height
+      @pole_heights.add(height)
+    }
     :shot(shot) => @add_shot(shot)
     :correction(correction) => @correct_height(correction, line)
     :deletion(number) => @delete(number, line)
@@ -131,6 +140,7 @@ fn Job.correct_height(edit self, correction: HeightCorrection, line: Int) {
     @to_recheck.push(:doubtful_correction(line, correction))
   }
 
+  @has_height_corrections = true
   for edit point in @points {
     if first <= point.number <= last { point.pole = pole }
   }

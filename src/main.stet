@@ -4,6 +4,7 @@
 import cli
 import io
 import system
+import ./comparison
 import ./job { Job }
 import ./report
 import ./survey { Survey }
@@ -24,8 +25,11 @@ fn read_text(file: cli.File?) -> Text {
 fn run(options: Options) -> u8 {
   text = read_text(options.file)
   parsed = Job.parse(text) catch e { fail Failure.bad_input("line {e.number}: {e.reason}") }
-  surveyed = Survey(parsed)
-  output = report.text(surveyed)
+  var surveyed = Survey(parsed)
+  compared = comparison.compare(text, parsed, surveyed)
+  surveyed.to_recheck.append(compared.to_recheck())
+
+  output = report.text(surveyed, compared)
   io.with_stdout(printer => printer(output)) catch e {
     fail Failure.lost_output("the output is incomplete: {e}")
   }

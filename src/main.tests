@@ -1,5 +1,6 @@
 // These tests run the real main on a simulated machine.
 import server/scenarios { CommandResult, run_command, start_command, write_file }
+import ./old_reader { OldReader, OldReading }
 
 const one_point = "JOB,Test\nCTL,A,100,200,50\nCTL,B,100,300,51\nSTN,A,1.5,B,0\nPOLE,1.8\n"
   + "PT,1,90,90,4,LEVEL\nEND\n"
@@ -57,6 +58,16 @@ test "a code can't send control characters to the terminal" with scenarios {
   })
 }
 
+test "a disagreement with the old reader is listed to recheck, and exits with 1" with scenarios {
+  with_tool(() => {
+    expect run_command("job").stdout.contains("Old reader: agrees\n")
+    OldReader.read_job.answer_next(:ok(OldReading { points: [], outlines: [] }))
+    result = run_command("job")
+    expect result.exit_code == 1
+    expect result.stdout.contains("backfilling: 1\n  the old reader doesn't find the same points\n")
+  })
+}
+
 // Changes one byte of a valid job, or cuts the job short there.
 test "a damaged job is refused, or has all its shots listed" (position: u16, new_byte: u8?) {
   var input = copy mill_lane
@@ -67,5 +78,5 @@ test "a damaged job is refused, or has all its shots listed" (position: u16, new
   surveyed = Survey(parsed)
   outlined = surveyed.features.sum(feature => feature.outline.points.size)
   expect outlined + surveyed.alone.size + surveyed.canceled.size == text.count("PT,")
-  expect report.text(surveyed).starts_with("Job: ")
+  expect report.text(surveyed, :agrees).starts_with("Job: ")
 }

@@ -11,6 +11,7 @@ pub type Item =
   | nothing_to_cancel(Label, number: Size)
   | no_start(outline: Text)
   | no_area(outline: Text, Flaw)
+  | old_reader(finding: Text)
 
 pub fn Item.message(self) -> Text {
   match self {
@@ -27,5 +28,6 @@ pub fn Item.message(self) -> Text {
     :nothing_to_cancel(label, number) => "point {number} cancels {label.text()}, which wasn't open"
     :no_start(outline) => "{outline} has no start code, so earlier points may be missing"
     :no_area(outline, flaw) => "{outline} {flaw.text()}"
+    :old_reader(finding) => "the old reader {finding}"
   }
 }

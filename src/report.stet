@@ -1,11 +1,12 @@
 // Lays out a survey for people to read.
 import printf
+import ./comparison { Comparison }
 import ./features { Feature }
 import ./job { Point }
 import ./survey { Survey }
 
-pub fn text(survey: Survey) -> Text {
-  var lines: List<Text> = ["Job: {survey.name}"]
+pub fn text(survey: Survey, comparison: Comparison) -> Text {
+  var lines: List<Text> = ["Job: {survey.name}", "Old reader: {comparison.text()}"]
   lines.extend(heading("Recheck before backfilling", survey.to_recheck.size))
   for item in survey.to_recheck { lines.push("  {item.message()}") }
 

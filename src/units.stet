@@ -12,3 +12,5 @@ pub type Angle = Degrees where 0 <= it <= 360
 
 // A place on the site's plan.
 pub data Position { east: Coordinate, north: Coordinate }
+
+pub fn float(meters: Meters) -> F64 { F64(meters.units) / 1000.0 }

@@ -21,6 +21,7 @@ expect_text() {
 printf 'JOB,Test\nCTL,A,0,0,0\nCTL,B,0,9,0\nSTN,A,2,B,0\nPOLE,2\nPT,1,90,90,4,LEVEL\nEND\n' > job
 expect_exit 0 "$PROGRAM" job
 expect_text out 4.000
+expect_text out 'Old reader: agrees'
 
 expect_exit 2 "$PROGRAM" missing
 expect_text err 'no such file or folder'

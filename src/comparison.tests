@@ -1,0 +1,71 @@
+import glue
+
+const clean_job = "JOB,Test\nCTL,A,100,200,50\nCTL,B,100,300,51\nSTN,A,1.5,B,0\nPOLE,1.8\n"
+  + "PT,1,0,90,4,P1 ST\nPT,2,90,90,3,p01\nPT,3,45,80,2,FIND\nPT,4,270,90,3,P1 CL\nEND\n"
+
+fn compared(text: Str) -> Comparison {
+  parsed = Job.parse(text)
+  compare(text, parsed, Survey(parsed))
+}
+
+fn with_record(record: Str) -> Comparison { compared(clean_job.replace("END", "{record}\nEND")) }
+
+test "the real old reader agrees on a clean job" {
+  expect compared(clean_job) == :agrees
+  expect compared("\u{feff}" + clean_job.replace("\n", " \r\n")) == :agrees
+  expect compared("JOB,Empty\nEND") == :agrees
+  expect with_record("POLE,1.8\nSTN,A,1.5,B,0") == :agrees
+}
+
+test "the old reader isn't asked about any other job" {
+  expect with_record("STN,B,1.5,A,0") == :skipped(:moved)
+  expect with_record("POLE,2") == :skipped(:new_pole)
+  expect with_record("FIX,1,2,2") == :skipped(:corrected)
+  expect with_record("DEL,3") == :skipped(:canceled)
+  expect with_record("PT,5,0,90,1,W1 ST") == :skipped(:doubtful)
+  expect OldReader.read_job never called
+}
+
+// Returns what's to be rechecked if the old reader's real answer is changed in some way.
+fn messages_after(change: fn(edit OldReading)) -> List<Text> {
+  :ok(real) = OldReader.read_job(clean_job) else panic("the job is clean")
+  var reading = copy real
+  change(edit reading)
+  OldReader.read_job.answer_next(:ok(reading))
+  compared(clean_job).to_recheck().map(item => item.message())
+}
+
+test "a point may differ by one millimeter, but not by two" {
+  expect messages_after(reading => reading.points[0].east += 0.001) == []
+  expect messages_after(reading => reading.points[0].east += 0.002)
+    == ["the old reader puts point 1 at 100.002 204.000 49.700"]
+  expect messages_after(reading => reading.points[2].north -= 0.002).size == 1
+  expect messages_after(reading => reading.points[3].level = F64.infinity()).size == 1
+}
+
+test "a missing point or outline is a difference" {
+  expect messages_after(reading => reading.points.truncate(3))
+    == ["the old reader doesn't find the same points"]
+  expect messages_after(reading => reading.outlines.clear())
+    == ["the old reader finds 0 outlines, and not 1"]
+}
+
+test "an outline's label, points and area are compared" {
+  expect messages_after(reading => reading.outlines[0].numbers.swap(0, 1))
+    == ["the old reader has P1 with points [2, 1, 4] in place of P1 from point 1"]
+  expect messages_after(reading => reading.outlines[0].label = "W1").size == 1
+  expect messages_after(reading => reading.outlines[0].area = 12.021) == []
+  expect messages_after(reading => reading.outlines[0].area = 12.022)
+    == ["the old reader gives P1 from point 1 12.022 m2"]
+  expect messages_after(reading => reading.outlines[0].area = none)
+    == ["the old reader gives P1 from point 1 no area"]
+}
+
+test "an exception in the old reader comes back as a failure" {
+  expect OldReader.read_job("PT,1,0,90,4,FIND") is :failed(_)
+}
+
+test "an old reader that fails is to be rechecked" {
+  OldReader.read_job.answer_next(each(:failed(glue.LibraryError { message: "oops" }), :malformed))
+  expect compared(clean_job).to_recheck().size == 1
+}
