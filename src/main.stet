@@ -1,17 +1,21 @@
-// survey [FILE]
+// survey [--json] [FILE]
 //
 // Reads a survey job, and prints its features and a list to recheck before backfilling.
 import cli
 import io
 import system
 import ./comparison
+import ./export
 import ./job { Job }
 import ./report
 import ./survey { Survey }
 
 // Reads a survey job from FILE or standard input, and prints its features and a list to recheck
 // before backfilling. Exits with 1 if there's anything on that list.
-data Options { file: cli.File? }
+data Options {
+  file: cli.File?,
+  json: Bool,  // print JSON in place of the report
+}
 
 Options is cli.Cli { file as "FILE" }
 
@@ -29,7 +33,12 @@ fn run(options: Options) -> u8 {
   compared = comparison.compare(text, parsed, surveyed)
   surveyed.to_recheck.append(compared.to_recheck())
 
-  output = report.text(surveyed, compared)
+  output = if options.json {
+    export.to_json(surveyed, compared)
+  } else {
+    report.text(surveyed, compared)
+  }
+
   io.with_stdout(printer => printer(output)) catch e {
     fail Failure.lost_output("the output is incomplete: {e}")
   }

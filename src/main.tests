@@ -68,6 +68,19 @@ test "a disagreement with the old reader is listed to recheck, and exits with 1"
   })
 }
 
+test "--json prints the same findings, and leaves out an area that there isn't" with scenarios {
+  input = one_point.replace("LEVEL", "W1 ST")
+  expected = `{"job":"Test","old_reader":"not compared, since there's something to recheck",`
+    + `"recheck":["W1 from point 1 was never closed"],`
+    + `"features":[{"label":"W1","kind":"wall","closed":false,"points":[`
+    + `{"number":1,"east":104.000,"north":200.000,"level":49.700,"code":"W1 ST"}]}],`
+    + `"alone":[],"canceled":[]}`
+  with_tool(() => {
+    expect run_command("--json", input: input)
+      == CommandResult { exit_code: 1, stdout: "{expected}\n" }
+  })
+}
+
 // Changes one byte of a valid job, or cuts the job short there.
 test "a damaged job is refused, or has all its shots listed" (position: u16, new_byte: u8?) {
   var input = copy mill_lane
