@@ -1,0 +1,153 @@
+#!/usr/bin/env python3
+"""Surveys made-up sites with the old writer, and checks that $PROGRAM recovers what's really there.
+
+The sites are laid out in coordinates, and the shots are worked backward from them, so the answers
+don't depend on either reader.
+"""
+
+import collections
+import io
+import json
+import math
+import os
+import pathlib
+import random
+import subprocess
+import sys
+
+sys.dont_write_bytecode = True
+sys.path.insert(0, str(pathlib.Path(__file__).resolve().parent.parent / "legacy"))
+import fieldbook
+
+EAST, NORTH = 32_451_000, 5_806_000
+CONTROLS = {
+    "A": (EAST - 20, NORTH - 20, 50),
+    "B": (EAST + 120, NORTH - 15.5, 52.25),
+    "C": (EAST + 40, NORTH + 130, -3),
+}
+
+
+class Crew:
+    """Shoots places on the ground. Unless it's careful, it also moves and makes mistakes."""
+
+    def __init__(self, rng, is_careful):
+        self.rng, self.is_careful = rng, is_careful
+        self.job = fieldbook.Writer(io.StringIO(), "Made up")
+        self.places, self.canceled = {}, []
+        for name, place in CONTROLS.items():
+            self.job.control(name, *place)
+        self.move()
+        self.change_pole()
+
+    def move(self):
+        control, backsight = self.rng.sample(list(CONTROLS), 2)
+        height, reading = self.rng.randint(1200, 1700) / 1000, self.rng.randrange(360)
+        self.job.setup(control, height, backsight, reading)
+        east, north, level = CONTROLS[control]
+        self.eye = (east, north, level + height)
+        self.zero = self.bearing_to(CONTROLS[backsight]) - reading
+
+    def bearing_to(self, place):
+        return 90 - math.degrees(math.atan2(place[1] - self.eye[1], place[0] - self.eye[0]))
+
+    def change_pole(self):
+        self.pole = self.rng.randint(100, 3000) / 1000
+        self.job.pole(self.pole)
+
+    def sometimes(self):
+        return not self.is_careful and self.rng.random() < 0.03
+
+    def shoot(self, east, north, code):
+        if self.sometimes():
+            self.move()
+        if self.sometimes():
+            self.change_pole()
+        if self.sometimes():
+            self.canceled.append(self.record(east + 5, north, code, self.pole))
+            self.job.delete(self.canceled[-1])
+        real_pole = 4.5 if self.sometimes() else self.pole
+        number = self.record(east, north, code, real_pole)
+        if real_pole != self.pole:
+            self.job.correct_pole(number, number, real_pole)
+        return number
+
+    def record(self, east, north, code, pole):
+        level = self.rng.uniform(45, 50)
+        prism = (east, north, level + pole)
+        distance = math.dist(prism, self.eye)
+        zenith = math.degrees(math.acos((prism[2] - self.eye[2]) / distance))
+        number = self.job.shot(self.bearing_to(prism) - self.zero, zenith, distance, code)
+        self.places[number] = (east, north, level)
+        return number
+
+
+def trace(crew, label, corner_count, features):
+    """Shoots a regular polygon, and yields after each point so that others can come between."""
+    fate = "good"
+    if not crew.is_careful:
+        fate = crew.rng.choice(["good", "good", "crossed", "open", "canceled"])
+    east, north = EAST + crew.rng.uniform(0, 100), NORTH + crew.rng.uniform(0, 100)
+    radius = crew.rng.uniform(1, 5) if corner_count < 100 else 100
+    step = math.tau / corner_count
+    angles = [index * step for index in range(corner_count)]
+    if fate == "crossed":
+        angles[1], angles[2] = angles[2], angles[1]
+    ending = {"open": "", "canceled": " X"}.get(fate, " CL")
+    numbers = []
+    for angle, suffix in zip(angles, [" ST", *[""] * (corner_count - 2), ending]):
+        place = (east + radius * math.cos(angle), north + radius * math.sin(angle))
+        numbers.append(crew.shoot(*place, label + suffix))
+        yield True
+    if fate == "canceled":
+        crew.canceled += numbers
+    else:
+        area = corner_count * radius**2 * math.sin(step) / 2 if fate == "good" else None
+        features.append((numbers, label, area, math.tau * radius))
+
+
+def check_site(seed, corner_counts, is_careful):
+    crew = Crew(random.Random(seed), is_careful)
+    features, finds, in_progress = [], [], []
+    waiting = collections.deque(enumerate(corner_counts))
+    while waiting or in_progress:
+        if waiting and len(in_progress) < 5:
+            index, corner_count = waiting.popleft()
+            in_progress.append(trace(crew, f"{'WPT'[index % 3]}{index}", corner_count, features))
+            finds.append(crew.shoot(EAST + index % 100, NORTH, "FIND sherd"))
+        outline = crew.rng.choice(in_progress)
+        if not next(outline, False):
+            in_progress.remove(outline)
+    crew.job.end()
+
+    command = [os.environ["PROGRAM"], "--json"]
+    run = subprocess.run(command, input=crew.job.stream.getvalue(), capture_output=True, text=True)
+    without_area = sum(area is None for _, _, area, _ in features)
+    assert run.returncode == (1 if without_area else 0), (seed, run.returncode, run.stderr)
+    survey = json.loads(run.stdout)
+    assert len(survey["recheck"]) == without_area, (seed, survey["recheck"])
+    assert (survey["old_reader"] == "agrees") == is_careful, (seed, survey["old_reader"])
+
+    def check_points(points, numbers):
+        assert [point["number"] for point in points] == numbers, (seed, points, numbers)
+        for point in points:
+            place = (point["east"], point["north"], point["level"])
+            # The records and the results are each rounded, to millimeters and to 0.0001 degrees.
+            assert math.dist(place, crew.places[point["number"]]) < 0.002, (seed, point)
+
+    check_points(survey["alone"], finds)
+    check_points(survey["canceled"], sorted(crew.canceled))
+    for found, expected in zip(survey["features"], sorted(features), strict=True):
+        numbers, label, area, perimeter = expected
+        check_points(found["points"], numbers)
+        assert found["label"] == label and ("area" in found) == (area is not None), (seed, found)
+        assert area is None or abs(found["area"] - area) < 0.002 * perimeter, (seed, found, area)
+
+
+for seed in range(10):
+    check_site(seed, range(4, 24), is_careful=True)
+    check_site(seed, range(4, 24), is_careful=False)
+
+# Each of these is far more than a season's work: 100,000 points, and an outline of 10,000.
+check_site(10, [9] * 10_000, is_careful=True)
+check_site(11, [9] * 10_000, is_careful=False)
+check_site(12, [10_000], is_careful=True)
