@@ -18,3 +18,23 @@ SPEC.md is a short brief, so these were decided without the owner.
 4. Each point is placed from the setup and pole height in force when it was shot.
 5. Outlines that are open at once never take each other's points.
 6. On a clean job, any disagreement with the old reader is on the list to recheck.
+
+## Other rules
+- A line that can't be parsed or placed refuses the whole job, since later points may depend on it.
+  So does a point number that's used twice, or a control point that's given two sets of coordinates.
+- No field may hold a comma, so that two records that have run together are refused.
+- A job is UTF-8. Coordinates and lengths are within 40,000 km of zero.
+- The pole height carries over when the instrument moves.
+- Where height corrections overlap, the later one wins. One whose ends aren't both earlier points, in
+  order, still corrects the earlier points in its range, and is to be rechecked.
+- A missing `END`, and a `DEL` of a point that hasn't been shot, are to be rechecked.
+- Codes may be in either case, and W01 is W1. A point has one code, so a shared corner is shot twice.
+- A point with an unknown or empty code stands alone, and is to be rechecked.
+- A label can be used again. Starting one that's still open leaves the earlier outline never closed.
+- Continuing or closing a label that isn't open starts an outline, which is to be rechecked but may
+  have an area. Canceling one cancels only that point, and is to be rechecked.
+- An area is on the plan, from corners rounded to millimeters, and is rounded to 0.001 m2. Touching
+  counts as crossing, but shots in a row at exactly one place, or a close exactly on the start, are
+  one corner. An outline whose corners are all in line has no area.
+- The old reader agrees if it has the same outlines, each coordinate within 1 mm, and each area within
+  what such a shift could cause. If it fails, the report is still printed, and lists that to recheck.
