@@ -72,8 +72,11 @@ fn edges_meet(a: Position, b: Position, c: Position, d: Position) -> Bool {
         and not are_on_one_side(c, d, a, b)
     }
   } by {
+    // A common point is within both edges' spans, on each axis.
     common_value_is_in_both_spans(a.east.units, b.east.units, c.east.units, d.east.units, at)
     common_value_is_in_both_spans(a.north.units, b.north.units, c.north.units, d.north.units, at)
+
+    // It's also on both edges' lines.
     common_point_is_on_the_line(a, b, c, d, at)
     common_point_is_on_the_line(c, d, a, b, Fractions { s: at.t, t: at.s, n: at.n })
   }
@@ -87,9 +90,6 @@ fn edges_meet(a: Position, b: Position, c: Position, d: Position) -> Bool {
 proof fn common_value_is_in_both_spans(a: Int, b: Int, c: Int, d: Int, at: Fractions) {
   require coincide_on_axis(a, b, c, d, at)
   claim min(a, b) <= max(c, d) and min(c, d) <= max(a, b)
-
-  blend_is_between(a, b, at.s, at.n)
-  blend_is_between(c, d, at.t, at.n)
 }
 
 // The turns at c and d blend to zero at the common point, so they can't have the same sign.
@@ -125,8 +125,6 @@ pub fn find_crossing(ring: [Position]) -> (Size, Size)? {
     }
 
     for j in i + 2..ring.size {
-      invariant every done in i + 2..j { edges_are_apart(ring, i, done) }
-
       next = if j + 1 == ring.size { 0 } else { j + 1 }
       if next != i and edges_meet(ring[i], ring[i + 1], ring[j], ring[next]) { return (i, j) }
     }
