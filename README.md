@@ -48,8 +48,7 @@ to recheck. The old reader can't be trusted with any other.
 - A feature holds only points that were coded with its label and weren't deleted.
 - A height correction sets the pole height of the earlier points in its range. It changes nothing
   else about any point, nor the setup and pole height that later shots use.
-- Each shot is placed from the latest pole height and the instrument's current setup, which only an
-  `STN` record changes.
+- Each shot is placed from the latest `STN` and `POLE` records before it.
 - A feature has an area only if its last point has the close code, and no two of its edges, other
   than neighbors, have any point in common. Every feature without an area is on the list to recheck.
 

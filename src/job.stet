@@ -60,6 +60,10 @@ fn Job.add(edit self, record: Record, line: Int) {
     @pole == if record is :pole(height) { some(height) } else { old @pole }
   }
 
+  claim if succeeds and record is :setup(setup) {
+    identical(@instrument, some((old self).set_up(setup)))
+  }
+
   claim if record is not :setup(_) { identical(@instrument, old @instrument) }
 
   if @has_ended { fail BadRecord { reason: "there's a record after END" } }

@@ -38,7 +38,7 @@ spec fn times_outlined(outlines: [Outline], point: Point) -> Int {
 pub spec fn times_in(points: [Point], point: Point) -> Int { points.count(each => each == point) }
 
 // Every point of the outline was coded with its label, and none was deleted.
-spec fn has_only_own_points(outline: Outline) -> Bool {
+pub spec fn has_only_own_points(outline: Outline) -> Bool {
   every point in outline.points {
     not point.is_deleted
       and codes.parse(point.code) is :outline(label, _)

@@ -22,6 +22,9 @@ pub fn Survey.new(job: Job) -> Survey {
   // Every point is in a feature, stands alone or is listed as canceled, and only one of those.
   claim every point: Point { times_listed(result, point) == times_in(job.points, point) }
 
+  // Outlines that were open at once never take each other's points.
+  claim every feature in result.features { outlines.has_only_own_points(feature.outline) }
+
   // Every feature that has no area is on the list to recheck.
   claim every feature in result.features {
     if feature.extent is :flawed(flaw) {
