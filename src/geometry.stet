@@ -1,5 +1,7 @@
 // Exact geometry on the site's plan. A ring is a list of corners, whose edge i runs from corner i
 // to the next, and from the last back to the first.
+part proofs/geometry
+
 import ./units { Position, SquareMeters }
 
 // Two fractions, s/n and t/n, of any precision.
@@ -23,23 +25,24 @@ spec fn share_a_point(a: Position, b: Position, c: Position, d: Position) -> Boo
   any at: Fractions { coincide(a, b, c, d, at) }
 }
 
-// No two edges share a point, apart from neighbors.
-pub spec fn never_crosses(ring: [Position]) -> Bool {
-  every i in 0..ring.size {
-    every j in i + 2..ring.size { edges_are_apart(ring, i, j) }
-  }
+// The index after `at` on the way around a ring of this size.
+pub spec fn after(at: Int, size: Int) -> Int {
+  if at + 1 == size { 0 } else { at + 1 }
 }
 
-spec fn edges_are_apart(ring: [Position], i: Int, j: Int) -> Bool {
-  if 0 <= i < j < ring.size and not (i == 0 and j == ring.size - 1) {
-    not share_a_point(
-      ring[i],
-      ring[i + 1],
-      ring[j],
-      ring[if j + 1 == ring.size { 0 } else { j + 1 }],
-    )
-  } else {
-    true
+// Edges i and j aren't neighbors, and yet they share a point.
+pub spec fn crosses_at(ring: [Position], i: Int, j: Int) -> Bool {
+  opaque
+
+  0 <= i
+    and i + 1 < j < ring.size
+    and after(j, ring.size) != i
+    and share_a_point(ring[i], ring[i + 1], ring[j], ring[after(j, ring.size)])
+}
+
+pub spec fn never_crosses(ring: [Position]) -> Bool {
+  every i in 0..ring.size {
+    every j in 0..ring.size { not crosses_at(ring, i, j) }
   }
 }
 
@@ -62,23 +65,9 @@ fn spans_overlap(a: Int, b: Int, c: Int, d: Int) -> Bool {
 
 // Whether the edge from a to b crosses or touches the one from c to d.
 fn edges_meet(a: Position, b: Position, c: Position, d: Position) -> Bool {
-  claim if share_a_point(a, b, c, d) { result }
-
-  prove every at: Fractions {
-    if coincide(a, b, c, d, at) {
-      spans_overlap(a.east.units, b.east.units, c.east.units, d.east.units)
-        and spans_overlap(a.north.units, b.north.units, c.north.units, d.north.units)
-        and not are_on_one_side(a, b, c, d)
-        and not are_on_one_side(c, d, a, b)
-    }
-  } by {
-    // A common point is within both edges' spans, on each axis.
-    common_value_is_in_both_spans(a.east.units, b.east.units, c.east.units, d.east.units, at)
-    common_value_is_in_both_spans(a.north.units, b.north.units, c.north.units, d.north.units, at)
-
-    // It's also on both edges' lines.
-    common_point_is_on_the_line(a, b, c, d, at)
-    common_point_is_on_the_line(c, d, a, b, Fractions { s: at.t, t: at.s, n: at.n })
+  claim result == share_a_point(a, b, c, d) by {
+    edges_that_share_a_point_pass(a, b, c, d)
+    edges_that_pass_share_a_point(a, b, c, d)
   }
 
   spans_overlap(a.east.units, b.east.units, c.east.units, d.east.units)
@@ -87,44 +76,20 @@ fn edges_meet(a: Position, b: Position, c: Position, d: Position) -> Bool {
     and not are_on_one_side(c, d, a, b)
 }
 
-proof fn common_value_is_in_both_spans(a: Int, b: Int, c: Int, d: Int, at: Fractions) {
-  require coincide_on_axis(a, b, c, d, at)
-  claim min(a, b) <= max(c, d) and min(c, d) <= max(a, b)
-}
-
-// The turns at c and d blend to zero at the common point, so they can't have the same sign.
-proof fn common_point_is_on_the_line(
-  a: Position,
-  b: Position,
-  c: Position,
-  d: Position,
-  at: Fractions,
-) {
-  require coincide(a, b, c, d, at)
-  claim not are_on_one_side(a, b, c, d)
-
-  prove (at.n - at.t) * turn(a, b, c) + at.t * turn(a, b, d) == 0
-
-  blend_is_between(turn(a, b, c), turn(a, b, d), at.t, at.n)
-}
-
-proof fn blend_is_between(a: Int, b: Int, s: Int, n: Int) {
-  require 0 <= s <= n
-  claim n * min(a, b) <= (n - s) * a + s * b <= n * max(a, b)
-}
-
 // Returns the first two edges that cross or touch, and aren't neighbors. An edge that doubles back
 // over its neighbor is found too, unless the ring has only three corners, since it then ends on an
 // edge or passes through a corner.
 pub fn find_crossing(ring: [Position]) -> (Size, Size)? {
-  claim if result is none { never_crosses(ring) }
+  claim if result is some((i, j)) { crosses_at(ring, i, j) } else { never_crosses(ring) }
 
   for i in 0..ring.size {
     invariant every done in 0..i {
-      every j in done + 2..ring.size { edges_are_apart(ring, done, j) }
+      every j in 0..ring.size { not crosses_at(ring, done, j) }
     }
 
     for j in i + 2..ring.size {
+      invariant every done in 0..j { not crosses_at(ring, i, done) }
+
       next = if j + 1 == ring.size { 0 } else { j + 1 }
       if next != i and edges_meet(ring[i], ring[i + 1], ring[j], ring[next]) { return (i, j) }
     }

@@ -1,0 +1,146 @@
+// Why the tests in geometry.stet decide what they claim to.
+part of geometry
+
+// The test that `edges_meet` makes.
+spec fn passes(a: Position, b: Position, c: Position, d: Position) -> Bool {
+  spans_overlap(a.east.units, b.east.units, c.east.units, d.east.units)
+    and spans_overlap(a.north.units, b.north.units, c.north.units, d.north.units)
+    and not are_on_one_side(a, b, c, d)
+    and not are_on_one_side(c, d, a, b)
+}
+
+proof fn edges_that_share_a_point_pass(a: Position, b: Position, c: Position, d: Position) {
+  claim if share_a_point(a, b, c, d) { passes(a, b, c, d) }
+
+  prove every at: Fractions {
+    if coincide(a, b, c, d, at) { passes(a, b, c, d) }
+  } by {
+    // A common point is within both edges' spans, on each axis.
+    common_value_is_in_both_spans(a.east.units, b.east.units, c.east.units, d.east.units, at)
+    common_value_is_in_both_spans(a.north.units, b.north.units, c.north.units, d.north.units, at)
+
+    // It's also on both edges' lines.
+    common_point_is_on_the_line(a, b, c, d, at)
+    common_point_is_on_the_line(c, d, a, b, Fractions { s: at.t, t: at.s, n: at.n })
+  }
+}
+
+proof fn common_value_is_in_both_spans(a: Int, b: Int, c: Int, d: Int, at: Fractions) {
+  require coincide_on_axis(a, b, c, d, at)
+  claim min(a, b) <= max(c, d) and min(c, d) <= max(a, b)
+}
+
+// The turns at c and d blend to zero at the common point, so they can't have the same sign.
+proof fn common_point_is_on_the_line(
+  a: Position,
+  b: Position,
+  c: Position,
+  d: Position,
+  at: Fractions,
+) {
+  require coincide(a, b, c, d, at)
+  claim not are_on_one_side(a, b, c, d)
+
+  prove (at.n - at.t) * turn(a, b, c) + at.t * turn(a, b, d) == 0
+
+  blend_is_between(turn(a, b, c), turn(a, b, d), at.t, at.n)
+}
+
+proof fn blend_is_between(a: Int, b: Int, s: Int, n: Int) {
+  require 0 <= s <= n
+  claim n * min(a, b) <= (n - s) * a + s * b <= n * max(a, b)
+}
+
+proof fn edges_that_pass_share_a_point(a: Position, b: Position, c: Position, d: Position) {
+  claim if passes(a, b, c, d) { share_a_point(a, b, c, d) }
+
+  if passes(a, b, c, d) {
+    // Each side is zero just when the edges are parallel.
+    prove turn(a, b, c) - turn(a, b, d) == turn(c, d, b) - turn(c, d, a)
+
+    if turn(a, b, c) != turn(a, b, d) {
+      slanted_edges_meet(a, b, c, d)
+    } else {
+      // The edges are in line and their spans overlap, so one of them ends on the other.
+      an_end_is_within(a, b, c, d)
+      if is_within(a, b, c) {
+        prove coincide(a, b, c, d, Fractions { ..along(a, b, c), t: 0 }) by { is_along(a, b, c) }
+      } else if is_within(a, b, d) {
+        spec at = along(a, b, d)
+        prove coincide(a, b, c, d, Fractions { ..at, t: at.n }) by { is_along(a, b, d) }
+      } else {
+        spec at = along(c, d, a)
+        prove coincide(a, b, c, d, Fractions { s: 0, t: at.s, n: at.n }) by { is_along(c, d, a) }
+      }
+    }
+  }
+}
+
+// Each edge's line divides the other edge in the ratio of the turns at its ends.
+proof fn slanted_edges_meet(a: Position, b: Position, c: Position, d: Position) {
+  require passes(a, b, c, d), turn(a, b, c) != turn(a, b, d)
+  require turn(a, b, c) - turn(a, b, d) == turn(c, d, b) - turn(c, d, a)
+  claim share_a_point(a, b, c, d)
+
+  spec n = turn(a, b, c) - turn(a, b, d)
+  if n > 0 {
+    prove coincide(a, b, c, d, Fractions { s: -turn(c, d, a), t: turn(a, b, c), n })
+  } else {
+    prove coincide(a, b, c, d, Fractions { s: turn(c, d, a), t: -turn(a, b, c), n: -n })
+  }
+}
+
+// p is in the box that has a and b at opposite corners.
+spec fn is_within(a: Position, b: Position, p: Position) -> Bool {
+  spans_overlap(a.east.units, b.east.units, p.east.units, p.east.units)
+    and spans_overlap(a.north.units, b.north.units, p.north.units, p.north.units)
+}
+
+proof fn an_end_is_within(a: Position, b: Position, c: Position, d: Position) {
+  require passes(a, b, c, d)
+  require turn(a, b, c) == 0, turn(a, b, d) == 0, turn(c, d, a) == 0, turn(c, d, b) == 0
+  claim is_within(a, b, c) or is_within(a, b, d) or is_within(c, d, a)
+
+  one_axis_decides(a, b, c)
+  one_axis_decides(a, b, d)
+  one_axis_decides(c, d, a)
+}
+
+// A point that's in line with an edge, and within its span on an axis that it runs along, is within
+// its span on the other axis too.
+proof fn one_axis_decides(a: Position, b: Position, p: Position) {
+  require turn(a, b, p) == 0
+  claim if a.east != b.east
+      and spans_overlap(a.east.units, b.east.units, p.east.units, p.east.units) {
+    is_within(a, b, p)
+  }
+
+  claim if a.north != b.north
+      and spans_overlap(a.north.units, b.north.units, p.north.units, p.north.units) {
+    is_within(a, b, p)
+  }
+}
+
+// p is s/n of the way from a to b, if it's on that edge.
+spec fn along(a: Position, b: Position, p: Position) -> Fractions {
+  if a.east != b.east {
+    Fractions {
+      s: (p.east.units - a.east.units).abs(),
+      t: 0,
+      n: (b.east.units - a.east.units).abs(),
+    }
+  } else if a.north != b.north {
+    Fractions {
+      s: (p.north.units - a.north.units).abs(),
+      t: 0,
+      n: (b.north.units - a.north.units).abs(),
+    }
+  } else {
+    Fractions { s: 0, t: 0, n: 1 }
+  }
+}
+
+proof fn is_along(a: Position, b: Position, p: Position) {
+  require turn(a, b, p) == 0, is_within(a, b, p)
+  claim coincide(a, b, p, p, along(a, b, p))
+}
