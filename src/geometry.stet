@@ -46,6 +46,42 @@ pub spec fn never_crosses(ring: [Position]) -> Bool {
   }
 }
 
+// Twice the area that's swept out from the grid's origin on the way from a to b.
+pub spec fn swept(a: Position, b: Position) -> Int {
+  opaque
+
+  a.east.units * b.north.units - b.east.units * a.north.units
+}
+
+// The shoelace formula, in square millimeters. It's negative if the ring runs clockwise.
+pub spec fn shoelace(ring: [Position]) -> Int {
+  range_list(0, ring.size).sum(i => swept_by_edge(ring, i))
+}
+
+spec fn swept_by_edge(ring: [Position], i: Int) -> Int {
+  if 0 <= i < ring.size { swept(ring[i], ring[after(i, ring.size)]) } else { 0 }
+}
+
+// It's the ring's area to the nearest 0.001 m2, which is 1000 square millimeters. A half rounds up.
+pub spec fn is_area_of(ring: [Position], area: SquareMeters) -> Bool {
+  2000 * area.units - 1000 <= shoelace(ring).abs() < 2000 * area.units + 1000
+}
+
+// No three of the places make a triangle.
+pub spec fn lie_in_line(places: [Position]) -> Bool {
+  every a in places {
+    every b in places {
+      every c in places { is_flat(a, b, c) }
+    }
+  }
+}
+
+spec fn is_flat(a: Position, b: Position, c: Position) -> Bool {
+  opaque
+
+  swept(a, b) + swept(b, c) + swept(c, a) == 0
+}
+
 // Twice the area of the triangle in square millimeters, which is negative if it runs clockwise.
 fn turn(a: Position, b: Position, c: Position) -> i128 {
   i128(b.east.units - a.east.units) * (c.north.units - a.north.units)
@@ -100,10 +136,33 @@ pub fn find_crossing(ring: [Position]) -> (Size, Size)? {
 
 // Returns the area inside a ring that doesn't cross itself, or none if its corners are all in line.
 pub fn area(ring: [Position]) -> SquareMeters? {
+  claim (result is none) == lie_in_line(ring)
+  claim if result is some(area) { is_area_of(ring, area) }
+
+  if is_all_in_line(ring) { return none }
   var twice_area: i128 = 0
-  for i in 2..ring.size { twice_area += turn(ring[0], ring[i - 1], ring[i]) }
-  if twice_area == 0 { return none }
+  for i in 2..ring.size {
+    // The triangles so far fill the ring of the first i corners.
+    invariant ring.size < 2
+      or twice_area
+        == range_list(0, i - 1).sum(edge => swept_by_edge(ring, edge)) + swept(ring[i - 1], ring[0])
+
+    proof turn_is_swept(ring[0], ring[i - 1], ring[i])
+    twice_area += turn(ring[0], ring[i - 1], ring[i])
+  }
 
   // A unit is 1000 square millimeters, and half of one rounds up.
   SquareMeters.units(Int((twice_area.abs() + 1000) / 2000))
+}
+
+fn is_all_in_line(ring: [Position]) -> Bool {
+  claim result == lie_in_line(ring)
+
+  other = ring.first_where(corner => corner != ring[0]) else {
+    proof one_place_is_in_line(ring)
+    return true
+  }
+
+  proof one_line_decides(ring, ring[0], other)
+  ring.all(corner => turn(ring[0], other, corner) == 0)
 }

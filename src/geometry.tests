@@ -21,6 +21,10 @@ test "an area is rounded to the nearest thousandth" {
 
 test "corners in line have no area" { expect area(ring_of([(0, 0), (2, 2), (1, 1)])) is none }
 
+test "a sliver that isn't quite in line has an area, even if that rounds to nothing" {
+  expect area([at(0, 0), at(1, 0), at(0, 1)]) == 0
+}
+
 test "the largest ring has an exact area" {
   far = 40_000_000
   ring = ring_of([(-far, -far), (far, -far), (far, far), (-far, far)])

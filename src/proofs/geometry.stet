@@ -144,3 +144,46 @@ proof fn is_along(a: Position, b: Position, p: Position) {
   require turn(a, b, p) == 0, is_within(a, b, p)
   claim coincide(a, b, p, p, along(a, b, p))
 }
+
+proof fn turn_is_swept(a: Position, b: Position, c: Position) {
+  claim turn(a, b, c) == swept(a, b) + swept(b, c) + swept(c, a)
+  claim swept(a, b) == -swept(b, a)
+  claim is_flat(a, b, c) == (turn(a, b, c) == 0)
+}
+
+proof fn one_place_is_in_line(places: [Position]) {
+  require every place in places { place == places[0] }
+  claim lie_in_line(places)
+
+  if places.size > 0 { turn_is_swept(places[0], places[0], places[0]) }
+}
+
+// If the places are in line at all, it's the line through any two of them.
+proof fn one_line_decides(places: [Position], p: Position, q: Position) {
+  require places.has(p), places.has(q), p != q
+  claim lie_in_line(places) == every place in places { turn(p, q, place) == 0 }
+
+  prove every place in places { is_flat(p, q, place) == (turn(p, q, place) == 0) } by {
+    turn_is_swept(p, q, place)
+  }
+
+  if every place in places { turn(p, q, place) == 0 } {
+    prove every a in places {
+      every b in places {
+        every c in places { is_flat(a, b, c) }
+      }
+    } by {
+      three_on_a_line(p, q, a, b, c)
+    }
+  }
+}
+
+proof fn three_on_a_line(p: Position, q: Position, a: Position, b: Position, c: Position) {
+  require p != q, turn(p, q, a) == 0, turn(p, q, b) == 0, turn(p, q, c) == 0
+  claim is_flat(a, b, c)
+
+  prove (q.east.units - p.east.units) * turn(a, b, c) == 0
+  prove (q.north.units - p.north.units) * turn(a, b, c) == 0
+
+  turn_is_swept(a, b, c)
+}
