@@ -1,5 +1,8 @@
 // Decides which outlines get an area.
-import ./geometry
+part proofs/features
+
+import ./codes
+import ./geometry { after, crosses_at, is_area_of, lie_in_line, never_crosses }
 import ./job { Point }
 import ./outlines { Outline }
 import ./units { Position, SquareMeters }
@@ -13,9 +16,65 @@ pub type Flaw = never_closed | crosses_itself(Edge, Edge) | encloses_nothing
 pub type Extent = area(SquareMeters) | flawed(Flaw)
 
 pub type Feature { pub readonly outline: Outline, pub readonly extent: Extent }
-  // An outline that was never closed, or that crosses or touches itself, has no area.
-  claim if @extent is :area(_) { @outline.is_closed() }
-  claim if @extent is :area(_) { geometry.never_crosses(positions(corners(@outline.points))) }
+  // An outline has an area just if it was closed, doesn't cross or touch itself, and isn't a line.
+  claim (@extent is :area(_)) == is_sound(@outline)
+  // The area is that of all its shots, and a flaw that's reported is really there.
+  claim is_true_of(@extent, @outline)
+
+spec fn is_sound(outline: Outline) -> Bool {
+  was_closed(outline)
+    and never_crosses(ring_of(places_of(outline.points)))
+    and not lie_in_line(places_of(outline.points))
+}
+
+spec fn is_true_of(extent: Extent, outline: Outline) -> Bool {
+  places = places_of(outline.points)
+  match extent {
+    :area(area) => is_area_of(places, area)
+    :flawed(:never_closed) => not was_closed(outline)
+    :flawed(:encloses_nothing) => lie_in_line(places)
+    :flawed(:crosses_itself(first, second)) => any i in 0..ring_of(places).size {
+      any j in 0..ring_of(places).size {
+        crosses_at(ring_of(places), i, j)
+          and names_edge(first, outline.points, i)
+          and names_edge(second, outline.points, j)
+      }
+    }
+  }
+}
+
+spec fn was_closed(outline: Outline) -> Bool {
+  codes.parse(outline.points[outline.points.size - 1].code) == :outline(outline.label, :close)
+}
+
+spec fn places_of(points: [Point]) -> [Position] { points.map(point => point.prism.position) }
+
+// Every place is a corner, unless the next one on the way around is exactly the same.
+spec fn ring_of(places: [Position]) -> [Position] {
+  opaque
+
+  range_list(0, places.size).flat_map(at => corner_at(places, at))
+}
+
+spec fn corner_at(places: [Position], at: Int) -> List<Position> {
+  if 0 <= at < places.size and places[at] != places[after(at, places.size)] {
+    [places[at]]
+  } else {
+    []
+  }
+}
+
+// The edge's numbers are those of points at the two ends of the ring's edge `at`.
+spec fn names_edge(edge: Edge, points: [Point], at: Int) -> Bool {
+  ring = ring_of(places_of(points))
+  0 <= at < ring.size
+    and has_point(points, edge.from, ring[at])
+    and has_point(points, edge.to, ring[after(at, ring.size)])
+}
+
+spec fn has_point(points: [Point], number: Int, place: Position) -> Bool {
+  any point in points { point.number == number and point.prism.position == place }
+}
 
 pub fn Feature.new(outline: Outline) -> Feature {
   claim result.outline == outline
@@ -24,10 +83,18 @@ pub fn Feature.new(outline: Outline) -> Feature {
 }
 
 fn measure(outline: Outline) -> Extent {
+  claim (result is :area(_)) == is_sound(outline)
+  claim is_true_of(result, outline)
+
   if not outline.is_closed() { return :flawed(:never_closed) }
   points = corners(outline.points)
   ring = positions(points)
+  prove ring == ring_of(places_of(outline.points))
+  proof ring_has_the_same_area(places_of(outline.points))
+  proof ring_is_in_line_if_the_places_are(places_of(outline.points))
   if geometry.find_crossing(ring) is some((first, second)) {
+    prove names_edge(edge(points, first), outline.points, first)
+    prove names_edge(edge(points, second), outline.points, second)
     return :flawed(:crosses_itself(edge(points, first), edge(points, second)))
   }
 
@@ -36,9 +103,13 @@ fn measure(outline: Outline) -> Extent {
 
 // Shooting a corner twice in a row, or closing on the first corner, isn't a crossing.
 fn corners(points: [Point]) -> List<Point> {
+  claim places_of(result) == ring_of(places_of(points))
+  claim every corner in result { points.has(corner) }
+
+  proof merging_leaves_the_ring(points)
   var kept = copy points
   kept.dedup_by(point => point.prism.position)
-  if kept.size > 1 and kept[kept.size - 1].prism.position == kept[0].prism.position {
+  if kept.size > 0 and kept[kept.size - 1].prism.position == kept[0].prism.position {
     _ = kept.pop()
   }
 

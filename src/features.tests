@@ -39,3 +39,37 @@ test "a point or a line encloses nothing" {
   expect extent_of([(0, 0), (1, 1)]) == :flawed(:encloses_nothing)
   expect extent_of([(0, 0), (2, 2), (1, 1)]) == :flawed(:encloses_nothing)
 }
+
+// Twice the area by Pick's theorem, which counts the grid's points inside a ring and on its edges.
+fn twice_area_by_counting(places: [(Int, Int)], side: Int) -> Int {
+  var total = -2
+  for cell in 0..side * side {
+    (x, y) = (cell / side, cell % side)
+    var is_on_edge = false, is_inside = false
+    for index, (ax, ay) in places {
+      (bx, by) = places[(index + 1) % places.size]
+      side_of = (ax - x) * (by - y) - (ay - y) * (bx - x)
+      if side_of == 0 and (ax - x) * (bx - x) + (ay - y) * (by - y) <= 0 { is_on_edge = true }
+      if (ay > y) != (by > y) and (side_of > 0) == (by > ay) { is_inside = not is_inside }
+    }
+
+    total += if is_on_edge { 1 } else if is_inside { 2 } else { 0 }
+  }
+
+  total
+}
+
+// The claims take the shoelace formula as the meaning of area, so this checks it another way.
+test "every outline of five shots on a small grid has the area that counting gives, or none" {
+  var with_area = 0
+  for choice in 0..9 * 9 * 9 * 9 {
+    cells = [1, choice % 9, choice / 9 % 9, choice / 81 % 9, choice / 729]
+    places = cells[..].map(cell => (cell / 3, cell % 3))
+    if extent_of(places) is :area(area) {
+      expect area > 0 and area.units == 500 * twice_area_by_counting(places, 3)
+      with_area += 1
+    }
+  }
+
+  expect with_area > 1000
+}

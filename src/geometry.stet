@@ -58,7 +58,7 @@ pub spec fn shoelace(ring: [Position]) -> Int {
   range_list(0, ring.size).sum(i => swept_by_edge(ring, i))
 }
 
-spec fn swept_by_edge(ring: [Position], i: Int) -> Int {
+pub spec fn swept_by_edge(ring: [Position], i: Int) -> Int {
   if 0 <= i < ring.size { swept(ring[i], ring[after(i, ring.size)]) } else { 0 }
 }
 
@@ -76,7 +76,7 @@ pub spec fn lie_in_line(places: [Position]) -> Bool {
   }
 }
 
-spec fn is_flat(a: Position, b: Position, c: Position) -> Bool {
+pub spec fn is_flat(a: Position, b: Position, c: Position) -> Bool {
   opaque
 
   swept(a, b) + swept(b, c) + swept(c, a) == 0
