@@ -20,6 +20,10 @@ pub type Feature { pub readonly outline: Outline, pub readonly extent: Extent }
   claim (@extent is :area(_)) == is_sound(@outline)
   // The area is that of all its shots, and a flaw that's reported is really there.
   claim is_true_of(@extent, @outline)
+  // `never_crosses` lets neighboring edges off, but they can't run back over each other either.
+  claim if @extent is :area(_) {
+    not geometry.has_corner_on_another_edge(ring_of(places_of(@outline.points)))
+  }
 
 spec fn is_sound(outline: Outline) -> Bool {
   was_closed(outline)
@@ -79,6 +83,8 @@ spec fn has_point(points: [Point], number: Int, place: Position) -> Bool {
 pub fn Feature.new(outline: Outline) -> Feature {
   claim result.outline == outline
 
+  proof ring_is_in_line_if_the_places_are(places_of(outline.points))
+  proof geometry.sound_ring_never_doubles_back(ring_of(places_of(outline.points)))
   Feature { outline, extent: measure(outline) }
 }
 

@@ -46,6 +46,23 @@ pub spec fn never_crosses(ring: [Position]) -> Bool {
   }
 }
 
+// A corner is on an edge other than its own two, as it is where a ring doubles back along itself.
+pub spec fn has_corner_on_another_edge(ring: [Position]) -> Bool {
+  any edge in 0..ring.size {
+    any corner in 0..ring.size { is_on_another_edge(ring, edge, corner) }
+  }
+}
+
+spec fn is_on_another_edge(ring: [Position], edge: Int, corner: Int) -> Bool {
+  opaque
+
+  0 <= edge < ring.size
+    and 0 <= corner < ring.size
+    and corner != edge
+    and corner != after(edge, ring.size)
+    and share_a_point(ring[edge], ring[after(edge, ring.size)], ring[corner], ring[corner])
+}
+
 // Twice the area that's swept out from the grid's origin on the way from a to b.
 pub spec fn swept(a: Position, b: Position) -> Int {
   opaque

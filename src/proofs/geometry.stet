@@ -187,3 +187,64 @@ proof fn three_on_a_line(p: Position, q: Position, a: Position, b: Position, c: 
 
   turn_is_swept(a, b, c)
 }
+
+pub proof fn sound_ring_never_doubles_back(ring: [Position]) {
+  claim if never_crosses(ring) and not lie_in_line(ring) { not has_corner_on_another_edge(ring) }
+
+  if never_crosses(ring) and not lie_in_line(ring) {
+    prove every edge in 0..ring.size {
+      every corner in 0..ring.size { not is_on_another_edge(ring, edge, corner) }
+    } by {
+      if is_on_another_edge(ring, edge, corner) {
+        if ring.size == 3 {
+          triangle_is_flat(ring, edge, corner)
+        } else {
+          one_of_its_edges_crosses(ring, edge, corner)
+        }
+      }
+    }
+  }
+}
+
+proof fn triangle_is_flat(ring: [Position], edge: Int, corner: Int) {
+  require ring.size == 3, is_on_another_edge(ring, edge, corner)
+  claim lie_in_line(ring)
+
+  spec a = ring[edge]
+  spec b = ring[after(edge, 3)]
+  spec p = ring[corner]
+  edges_that_share_a_point_pass(a, b, p, p)
+  prove turn(a, b, p) == 0
+  prove every place in ring { place == a or place == b or place == p }
+  if a == b { one_place_is_in_line(ring) } else { one_line_decides(ring, a, b) }
+}
+
+// With four corners or more, one of the corner's own two edges isn't a neighbor of the other edge.
+proof fn one_of_its_edges_crosses(ring: [Position], edge: Int, corner: Int) {
+  require ring.size != 3, is_on_another_edge(ring, edge, corner)
+  claim not never_crosses(ring)
+
+  spec previous = if corner == 0 { ring.size - 1 } else { corner - 1 }
+  spec own = if after(corner, ring.size) == edge { previous } else { corner }
+  end_is_on_its_edge(
+    ring[edge],
+    ring[after(edge, ring.size)],
+    ring[corner],
+    ring[own],
+    ring[after(own, ring.size)],
+  )
+  prove crosses_at(ring, min(edge, own), max(edge, own))
+}
+
+proof fn end_is_on_its_edge(a: Position, b: Position, p: Position, c: Position, d: Position) {
+  require share_a_point(a, b, p, p), p == c or p == d
+  claim share_a_point(a, b, c, d) and share_a_point(c, d, a, b)
+
+  prove every at: Fractions {
+    if coincide(a, b, p, p, at) { share_a_point(a, b, c, d) and share_a_point(c, d, a, b) }
+  } by {
+    spec end = if p == c { 0 } else { at.n }
+    prove coincide(a, b, c, d, Fractions { ..at, t: end })
+    prove coincide(c, d, a, b, Fractions { s: end, t: at.s, n: at.n })
+  }
+}
