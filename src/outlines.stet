@@ -1,4 +1,6 @@
 // Sorts a job's interleaved points into outlines, points that stand alone and canceled points.
+part proofs/outlines
+
 import ./codes { Action, Label }
 import ./job { Point }
 import ./recheck
@@ -46,13 +48,90 @@ pub spec fn has_only_own_points(outline: Outline) -> Bool {
   }
 }
 
+// The label that a point was coded with. A deleted point's code does nothing.
+spec fn label_of(point: Point) -> Label? {
+  if not point.is_deleted and codes.parse(point.code) is :outline(label, _) { label } else { none }
+}
+
+spec fn does(point: Point, label: Label, action: Action) -> Bool {
+  not point.is_deleted and codes.parse(point.code) == :outline(label, action)
+}
+
+spec fn ends(point: Point, label: Label) -> Bool {
+  does(point, label, :close) or does(point, label, :cancel)
+}
+
+// Two points belong to one use of a label: both have it, and on the way from the first to the later
+// one it's neither ended nor started again.
+spec fn are_joined(points: [Point], first: Int, later: Int) -> Bool {
+  opaque
+
+  0 <= first <= later < points.size
+    and label_of(points[first]) is some(label)
+    and label_of(points[later]) == label
+    and every i in first..later {
+      not ends(points[i], label) and not does(points[i + 1], label, :start)
+    }
+}
+
+spec fn begins_a_run(points: [Point], at: Int) -> Bool {
+  opaque
+
+  are_joined(points, at, at) and every earlier in 0..at { not are_joined(points, earlier, at) }
+}
+
+spec fn if_joined(points: [Point], first: Int, later: Int) -> List<Point> {
+  if 0 <= later < points.size and are_joined(points, first, later) { [points[later]] } else { [] }
+}
+
+// A run is all the points of one use of a label, in the order that they were shot.
+spec fn runs(points: [Point]) -> [List<Point>] {
+  opaque
+
+  range_list(0, points.size)
+    .filter(first => begins_a_run(points, first))
+    .map(first => range_list(0, points.size).flat_map(later => if_joined(points, first, later)))
+}
+
+spec fn was_canceled(run: [Point]) -> Bool {
+  run.last() is some(last) and codes.parse(last.code) is :outline(_, :cancel)
+}
+
+pub spec fn outlined_points(points: [Point]) -> [List<Point>] {
+  runs(points).filter(run => not was_canceled(run))
+}
+
+pub spec fn lone_points(points: [Point]) -> [Point] {
+  points.filter(point => not point.is_deleted and label_of(point) is none)
+}
+
+pub spec fn canceled_points(points: [Point]) -> [Point] {
+  points.filter(point => point.is_deleted)
+    + runs(points).filter(run => was_canceled(run)).flat_map(run => run)
+}
+
 pub fn assemble(points: [Point]) -> Assembly {
   // No point is lost, listed twice, altered or made up.
   claim every point: Point { times_listed(result, point) == times_in(points, point) }
   claim every outline in result.outlines { has_only_own_points(outline) }
 
+  // Each point is just where its code puts it.
+  claim result.outlines.map(outline => outline.points) == outlined_points(points)
+  claim result.alone == lone_points(points)
+  claim is_permutation(result.canceled, canceled_points(points))
+
   var assembler = Assembler {}
-  for point in points { assembler.add(point) }
+  for at, point in points {
+    invariant has_runs_so_far(assembler.assembly.outlines, assembler.open, points, at)
+    invariant assembler.assembly.alone == lone_points(points[..at])
+    invariant assembler.assembly.canceled == points[..at].filter(each => each.is_deleted)
+
+    spec before = assembler
+    assembler.add(point)
+    proof runs_grow(before, assembler, points, at)
+  }
+
+  proof runs_are_complete(assembler.assembly.outlines, assembler.open, points)
   without_canceled_outlines(assembler.assembly)
 }
 
@@ -67,6 +146,8 @@ fn Assembler.add(edit self, point: Point) {
   claim every other: Point {
     times_listed(@assembly, other) == times_listed(old @assembly, other) + times_in([point], other)
   }
+
+  claim takes_step(old self, self, point)
 
   // A deleted point's code does nothing, so a start or a close can be deleted and shot again.
   if point.is_deleted { return @assembly.canceled.push(point) }
@@ -91,11 +172,26 @@ fn Assembler.add(edit self, point: Point) {
 
 // Moves the points of canceled outlines to `canceled`, and notes codes that had no open outline.
 fn without_canceled_outlines(assembly: Assembly) -> Assembly {
+  proved require every outline in assembly.outlines { has_only_own_points(outline) }
   claim every point: Point { times_listed(result, point) == times_listed(assembly, point) }
   claim every outline in result.outlines { assembly.outlines.has(outline) }
+  spec all_runs = assembly.outlines.map(outline => outline.points)
+  claim result.outlines.map(outline => outline.points)
+    == all_runs.filter(run => not was_canceled(run))
+  claim result.alone == assembly.alone
+  claim is_permutation(
+    result.canceled,
+    assembly.canceled + all_runs.filter(run => was_canceled(run)).flat_map(run => run),
+  )
 
   var kept = Assembly { ..assembly, outlines: [] }
-  for outline in assembly.outlines {
+  for at, outline in assembly.outlines {
+    invariant kept.outlines.map(each => each.points)
+      == all_runs[..at].filter(run => not was_canceled(run))
+    invariant kept.canceled
+      == assembly.canceled + all_runs[..at].filter(run => was_canceled(run)).flat_map(run => run)
+
+    prove outline.ends_with(:cancel) == was_canceled(all_runs[at])
     if outline.ends_with(:cancel) {
       if outline.points.size == 1 {
         kept.to_recheck.push(:nothing_to_cancel(outline.label, outline.points[0].number))

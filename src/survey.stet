@@ -25,6 +25,13 @@ pub fn Survey.new(job: Job) -> Survey {
   // Outlines that were open at once never take each other's points.
   claim every feature in result.features { outlines.has_only_own_points(feature.outline) }
 
+  // Each use of a label is one feature, with its points in the order that they were shot, unless it
+  // was canceled. Any other point is canceled if it was deleted, and otherwise stands alone.
+  claim result.features.map(feature => feature.outline.points)
+    == outlines.outlined_points(job.points)
+  claim is_permutation(result.canceled, outlines.canceled_points(job.points))
+  claim result.alone == outlines.lone_points(job.points)
+
   // Every feature that has no area is on the list to recheck.
   claim every feature in result.features {
     if feature.extent is :flawed(flaw) {
