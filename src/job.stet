@@ -1,4 +1,6 @@
 // Reads a job's records in order, and places each point from the setup and pole height in force.
+part proofs/job
+
 import ./instrument { Instrument, Prism }
 import ./recheck
 import ./records { BadRecord, Control, HeightCorrection, Record, Setup, Shot }
@@ -17,6 +19,7 @@ pub type Job {
   pub readonly setups: Set<Setup> = Set(),
   pub readonly pole_heights: Set<Length> = Set(),
   pub readonly has_height_corrections: Bool = false,
+  pub readonly records: ProofOnly<List<Record>> = proof_only([]),  // all that have been read
   has_ended: Bool = false,
   numbers: Set<Size> = Set(),
   controls: Map<Text, Control> = Map(),
@@ -26,13 +29,90 @@ pub type Job {
 
 pub data BadLine { number: Int, reason: Text }
 
+// There's a record for each line that isn't blank, in order.
+pub spec fn are_records_of(lines: [Str], found: [Record]) -> Bool {
+  filled = lines.filter(line => not line.is_blank())
+  filled.size == found.size
+    and every at, line in filled { records.parse(line) returns record and record == found[at] }
+}
+
+// There's a point for each shot, in order, and it's as the records say.
+pub spec fn are_points_of(found: [Record], points: [Point]) -> Bool {
+  points.size == shot_indexes(found).size
+    and every index, point in points { is_as_recorded(point, found, shot_indexes(found)[index]) }
+}
+
+spec fn shot_indexes(found: [Record]) -> [Int] {
+  range_list(0, found.size).filter(at => found.get(at) is some(:shot(_)))
+}
+
+// The shot at `at` is placed from the records before it. Those after it can only correct its pole
+// height, which moves nothing but its level, or delete it.
+spec fn is_as_recorded(point: Point, found: [Record], at: Int) -> Bool {
+  opaque
+
+  some(:shot(shot)) = found.get(at) else return false
+  (earlier, later) = (found[..at], found[at + 1..])
+  point.number == shot.number
+    and point.code == shot.code
+    and latest_instrument(earlier) is some(standing)
+    and standing.locate(shot) == point.prism
+    and (latest_correction(later, shot.number) else latest_pole(earlier)) is some(pole)
+    and point.level().units == point.prism.level.units - pole.units
+    and point.is_deleted == later.has(:deletion(shot.number))
+}
+
+spec fn latest_pole(found: [Record]) -> Length? {
+  match try found.last() {
+    :pole(height) => height
+    else => latest_pole(found[..found.size - 1])
+  }
+}
+
+spec fn latest_correction(found: [Record], number: Int) -> Length? {
+  match try found.last() {
+    :correction(correction) if correction.first <= number <= correction.last => correction.pole
+    else => latest_correction(found[..found.size - 1], number)
+  }
+}
+
+spec fn latest_instrument(found: [Record]) -> Instrument? {
+  last = try found.last()
+  earlier = found[..found.size - 1]
+  :setup(setup) = last else return latest_instrument(earlier)
+  backsight = try latest_control(earlier, setup.backsight)
+  Instrument.set_up(setup, try latest_control(earlier, setup.control), backsight.position)
+}
+
+spec fn latest_control(found: [Record], name: Text) -> Control? {
+  match try found.last() {
+    :control(named, control) if named == name => control
+    else => latest_control(found[..found.size - 1], name)
+  }
+}
+
 pub fn Job.parse(text: Str) -> Job {
+  // No line is skipped, and every point has the place and the level that the whole job gives it.
+  claim if succeeds {
+    are_records_of(text.trim_prefix("\u{feff}").lines(), result.records)
+  }
+
+  claim if succeeds { are_points_of(result.records, result.points) }
+
   var job = Job {}
-  for index, line in text.trim_prefix("\u{feff}").lines() {
+  lines = text.trim_prefix("\u{feff}").lines()
+  for index, line in lines {
+    invariant are_records_of(lines[..index], job.records)
+    invariant are_points_of(job.records, job.points)
+    invariant has_latest_settings(job)
+
     if line.is_blank() { continue }
+    spec before = job
     job.add(records.parse(line), index + 1) catch e {
       fail BadLine { number: index + 1, reason: e.reason }
     }
+
+    proof one_more_record(before, job, job.records[job.records.size - 1])
   }
 
   if job.name is none { fail BadLine { number: 1, reason: "there are no records" } }
@@ -66,6 +146,18 @@ fn Job.add(edit self, record: Record, line: Int) {
 
   claim if record is not :setup(_) { identical(@instrument, old @instrument) }
 
+  claim if succeeds { @records == old @records + [record] }
+  claim if succeeds {
+    every name: Text {
+      @controls.get(name)
+        == if record is :control(named, control) and named == name {
+          some(control)
+        } else {
+          (old @controls).get(name)
+        }
+    }
+  }
+
   if @has_ended { fail BadRecord { reason: "there's a record after END" } }
   if (@name is none) != (record is :job(_)) {
     fail BadRecord { reason: "a file must begin with JOB, and hold only one job" }
@@ -87,6 +179,8 @@ fn Job.add(edit self, record: Record, line: Int) {
     :deletion(number) => @delete(number, line)
     :end => @has_ended = true
   }
+
+  @records = proof_only(@records + [record])
 }
 
 spec fn is_placed(point: Point, shot: Shot, job: Job) -> Bool {

@@ -1,0 +1,55 @@
+// Why taking one record at a time gives the points that the whole job describes.
+part of job
+
+spec fn has_latest_settings(job: Job) -> Bool {
+  job.pole == latest_pole(job.records)
+    and identical(job.instrument, latest_instrument(job.records))
+    and every name: Text { job.controls.get(name) == latest_control(job.records, name) }
+}
+
+proof fn point_stays_as_recorded(
+  before: Point,
+  after: Point,
+  found: [Record],
+  at: Int,
+  record: Record,
+) {
+  require is_as_recorded(before, found, at), is_updated(before, after, record)
+  claim is_as_recorded(after, found + [record], at)
+
+  prove (found + [record])[..at] == found[..at]
+  prove (found + [record])[at + 1..] == found[at + 1..] + [record]
+}
+
+proof fn one_more_record(before: Job, after: Job, record: Record) {
+  require after.records == before.records + [record]
+  require are_points_of(before.records, before.points), has_latest_settings(before)
+  require if record is :shot(shot) {
+    after.points.size == before.points.size + 1
+      and is_placed(after.points[before.points.size], shot, before)
+  } else {
+    after.points.size == before.points.size
+  }
+
+  require every i in 0..before.points.size { is_updated(before.points[i], after.points[i], record) }
+  claim are_points_of(after.records, after.points)
+
+  spec count = before.records.size
+  spec shots = shot_indexes(before.records)
+  filter_same(
+    range_list(0, count),
+    at => before.records.get(at) is some(:shot(_)),
+    at => after.records.get(at) is some(:shot(_)),
+  )
+  prove shot_indexes(after.records) == shots + if record is :shot(_) { [count] } else { [] }
+  prove every i in 0..before.points.size {
+    is_as_recorded(after.points[i], after.records, shots[i])
+  } by {
+    point_stays_as_recorded(before.points[i], after.points[i], before.records, shots[i], record)
+  }
+
+  if record is :shot(_) {
+    prove after.records[..count] == before.records
+    prove is_as_recorded(after.points[before.points.size], after.records, count)
+  }
+}
