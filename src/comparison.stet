@@ -3,6 +3,7 @@ import ./features { Feature }
 import ./job { Job, Point }
 import ./old_reader { OldOutline, OldPoint, OldReader, OldReading }
 import ./recheck
+import ./records { Record }
 import ./survey { Survey }
 import ./units { Meters }
 
@@ -17,7 +18,85 @@ pub table Complication | text: Str {
 
 pub type Comparison = skipped(Complication) | agrees | differs(List<Text>) | failed(reason: Text)
 
+spec fn is_clean(job: Job, survey: Survey) -> Bool {
+  survey.canceled.is_empty()
+    and survey.to_recheck.is_empty()
+    and every record in job.records { record is not :correction(_) }
+    and every record in job.records {
+      every other in job.records { not is_change(record, other) }
+    }
+}
+
+spec fn is_change(from: Record, to: Record) -> Bool {
+  (from, to) is (:setup(_), :setup(_)) | (:pole(_), :pole(_)) and from != to
+}
+
+// Each point and each outline that differs counts once, unless the lists can't be lined up at all.
+spec fn disagreements(job: Job, survey: Survey, reading: OldReading) -> Int {
+  misplaced_count(job.points, reading.points) + mismatched_count(survey.features, reading.outlines)
+}
+
+spec fn misplaced_count(ours: [Point], theirs: [OldPoint]) -> Int {
+  if ours.size != theirs.size or any i, point in ours { point.number != theirs[i].number } {
+    return 1
+  }
+
+  range_list(0, ours.size).count(i => is_misplaced(ours, theirs, i))
+}
+
+spec fn is_misplaced(ours: [Point], theirs: [OldPoint], at: Int) -> Bool {
+  ours.get(at) is some(point)
+    and theirs.get(at) is some(other)
+    and not (is_near(point.prism.position.east, other.east)
+      and is_near(point.prism.position.north, other.north)
+      and is_near(point.level(), other.level))
+}
+
+spec fn is_near(ours: Meters, theirs: F64) -> Bool {
+  Meters.from_float(theirs, :half_even) is some(rounded) and (rounded.units - ours.units).abs() <= 1
+}
+
+spec fn mismatched_count(ours: [Feature], theirs: [OldOutline]) -> Int {
+  if ours.size != theirs.size { return 1 }
+  range_list(0, ours.size).count(i => is_mismatched(ours, theirs, i))
+}
+
+// How far apart two areas may be is left to `is_same_area`, which is only tested.
+spec fn is_mismatched(ours: [Feature], theirs: [OldOutline], at: Int) -> Bool {
+  ours.get(at) is some(feature)
+    and theirs.get(at) is some(other)
+    and not (other.label == feature.outline.label.text()
+      and other.numbers == feature.outline.points.map(point => Int(point.number))
+      and is_same_area(feature, other))
+}
+
+// The old reader was asked once if the job is clean, and otherwise never, and this is the outcome.
+pub spec fn is_outcome(comparison: Comparison, text: Str, job: Job, survey: Survey) -> Bool {
+  OldReader.read_job.calls.size == (if is_clean(job, survey) { 1 } else { 0 })
+    and (comparison is :skipped(_)) == not is_clean(job, survey)
+    and every OldReader.read_job(given) returned answer {
+      given == text and is_judgment(comparison, answer, job, survey)
+    }
+}
+
+spec fn is_judgment(
+  comparison: Comparison,
+  answer: OldReader.read_job,
+  job: Job,
+  survey: Survey,
+) -> Bool {
+  :ok(reading) = answer else return comparison is :failed(_)
+  count = disagreements(job, survey, reading)
+  if count == 0 {
+    comparison is :agrees
+  } else {
+    comparison is :differs(found) and found.size == count
+  }
+}
+
 pub fn compare(text: Str, job: Job, survey: Survey) -> Comparison {
+  claim is_outcome(result, text, job, survey)
+
   if complication(job, survey) is some(reason) { return :skipped(reason) }
   match OldReader.read_job(text) {
     :ok(reading) => {
@@ -30,6 +109,8 @@ pub fn compare(text: Str, job: Job, survey: Survey) -> Comparison {
 }
 
 fn complication(job: Job, survey: Survey) -> Complication? {
+  claim (result is none) == is_clean(job, survey)
+
   if job.setups.size > 1 { return :moved }
   if job.pole_heights.size > 1 { return :new_pole }
   if job.has_height_corrections { return :corrected }
@@ -39,12 +120,16 @@ fn complication(job: Job, survey: Survey) -> Complication? {
 }
 
 fn point_differences(points: [Point], reading: OldReading) -> List<Text> {
+  claim result.size == misplaced_count(points, reading.points)
+
   if points.map(point => Int(point.number)) != reading.points.map(point => point.number) {
     return ["doesn't find the same points"]
   }
 
   var found = List<Text>()
   for index, theirs in reading.points {
+    invariant found.size == range_list(0, index).count(i => is_misplaced(points, reading.points, i))
+
     if not is_same_place(points[index], theirs) {
       place = [theirs.east, theirs.north, theirs.level][..].map(value => value.to_fixed(3))
       found.push("puts point {theirs.number} at {place.join(" ")}")
@@ -66,12 +151,17 @@ fn is_within_a_millimeter(ours: Meters, theirs: F64) -> Bool {
 }
 
 fn outline_differences(ours: [Feature], reading: OldReading) -> List<Text> {
+  claim result.size == mismatched_count(ours, reading.outlines)
+
   if ours.size != reading.outlines.size {
     return ["finds {reading.outlines.size} outlines, and not {ours.size}"]
   }
 
   var found = List<Text>()
   for index, theirs in reading.outlines {
+    invariant found.size
+      == range_list(0, index).count(i => is_mismatched(ours, reading.outlines, i))
+
     outline = ours[index].outline
     numbers = outline.points.map(point => Int(point.number))
     if theirs.label != outline.label.text() or theirs.numbers != numbers {
@@ -107,6 +197,13 @@ fn grid_perimeter(points: [Point]) -> F64 {
 }
 
 pub fn Comparison.to_recheck(self) -> List<recheck.Item> {
+  // Every disagreement is to be rechecked, and so is a failure.
+  claim result.size
+    == if self is :differs(found) { found.size } else if self is :failed(_) { 1 } else { 0 }
+  claim if self is :differs(found) {
+    every difference in found { result.has(:old_reader(difference)) }
+  }
+
   match self {
     :skipped(_) | :agrees => []
     :differs(differences) => differences.map(difference => recheck.Item.old_reader(difference))

@@ -61,6 +61,24 @@ test "an outline's label, points and area are compared" {
     == ["the old reader gives P1 from point 1 no area"]
 }
 
+// The triangle's area is 12 m2, and the way around it along the grid's axes is 20 m.
+test "an area may differ either way by a millimeter along its edges, and no more" {
+  near = each(11.979, 12.0, 12.021)
+  expect messages_after(reading => reading.outlines[0].area = near) == []
+  far = each(11.978, 12.022, -12.0, 0.0, F64.infinity(), F64.nan())
+  expect messages_after(reading => reading.outlines[0].area = far).size == 1
+}
+
+test "disagreements on points and on outlines are all listed" {
+  messages = messages_after(reading => {
+    reading.points[0].level = F64.nan()
+    reading.points[3].north += 1.0
+    reading.outlines[0].area = 9.0
+  })
+
+  expect messages.size == 3
+}
+
 test "an exception in the old reader comes back as a failure" {
   expect OldReader.read_job("PT,1,0,90,4,FIND") is :failed(_)
 }

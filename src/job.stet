@@ -26,6 +26,10 @@ pub type Job {
   instrument: Instrument? = none,
   pole: Length? = none,
 }
+  // What decides whether a job is clean is true of its records.
+  claim every setup: Setup { @setups.has(setup) == @records.has(:setup(setup)) }
+  claim every height: Length { @pole_heights.has(height) == @records.has(:pole(height)) }
+  claim @has_height_corrections == @records.any(record => record is :correction(_))
 
 pub data BadLine { number: Int, reason: Text }
 
@@ -175,7 +179,10 @@ fn Job.add(edit self, record: Record, line: Int) {
       @pole_heights.add(height)
     }
     :shot(shot) => @add_shot(shot)
-    :correction(correction) => @correct_height(correction, line)
+    :correction(correction) => {
+      @correct_height(correction, line)
+      @has_height_corrections = true
+    }
     :deletion(number) => @delete(number, line)
     :end => @has_ended = true
   }
@@ -238,7 +245,6 @@ fn Job.correct_height(edit self, correction: HeightCorrection, line: Int) {
     @to_recheck.push(:doubtful_correction(line, correction))
   }
 
-  @has_height_corrections = true
   for edit point in @points {
     if first <= point.number <= last { point.pole = pole }
   }
