@@ -102,6 +102,7 @@ pub fn Job.parse(text: Str) -> Job {
   }
 
   claim if succeeds { are_points_of(result.records, result.points) }
+  claim if succeeds { result.name is not none }
 
   var job = Job {}
   lines = text.trim_prefix("\u{feff}").lines()

@@ -4,7 +4,7 @@
 import cli
 import io
 import system
-import ./comparison
+import ./comparison { Comparison }
 import ./export
 import ./job { Job }
 import ./report
@@ -26,24 +26,53 @@ fn read_text(file: cli.File?) -> Text {
   bytes.into_text() else fail Failure.bad_input("the job isn't UTF-8 text")
 }
 
-fn run(options: Options) -> u8 {
-  text = read_text(options.file)
+data Findings { survey: Survey, comparison: Comparison }
+
+fn examine(text: Str) -> Findings {
+  // The survey is that of this text, and all that the comparison found joins its list to recheck.
+  claim if succeeds {
+    parsed = Job.parse(text)
+    own = Survey(parsed)
+    comparison.is_outcome(result.comparison, text, parsed, own)
+      and result.survey.to_recheck == own.to_recheck + result.comparison.to_recheck()
+      and own == Survey { ..result.survey, to_recheck: own.to_recheck }
+  }
+
   parsed = Job.parse(text) catch e { fail Failure.bad_input("line {e.number}: {e.reason}") }
   var surveyed = Survey(parsed)
   compared = comparison.compare(text, parsed, surveyed)
   surveyed.to_recheck.append(compared.to_recheck())
+  Findings { survey: surveyed, comparison: compared }
+}
 
+fn run(options: Options) -> u8 {
+  // What's printed is the findings on the text that was read, and the exit code is 0 just if they
+  // leave nothing to recheck.
+  claim before examine(text) { last read_text(_) returned input and input == text }
+  claim if succeeds {
+    any examine(_) returned found {
+      result == (if found.survey.to_recheck.is_empty() { 0 } else { 1 })
+        and io.printed()
+          == if options.json {
+            export.to_json(found.survey, found.comparison).bytes
+          } else {
+            report.text(found.survey, found.comparison).bytes
+          }
+    }
+  }
+
+  findings = examine(read_text(options.file))
   output = if options.json {
-    export.to_json(surveyed, compared)
+    export.to_json(findings.survey, findings.comparison)
   } else {
-    report.text(surveyed, compared)
+    report.text(findings.survey, findings.comparison)
   }
 
   io.with_stdout(printer => printer(output)) catch e {
     fail Failure.lost_output("the output is incomplete: {e}")
   }
 
-  if surveyed.to_recheck.is_empty() { 0 } else { 1 }
+  if findings.survey.to_recheck.is_empty() { 0 } else { 1 }
 }
 
 fn report_error(exit_code: u8, message: Str) -> u8 {

@@ -19,6 +19,8 @@ spec fn times_listed(survey: Survey, point: Point) -> Int {
 }
 
 pub fn Survey.new(job: Job) -> Survey {
+  proved require job.name is not none
+
   // Every point is in a feature, stands alone or is listed as canceled, and only one of those.
   claim every point: Point { times_listed(result, point) == times_in(job.points, point) }
 

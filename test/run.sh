@@ -28,3 +28,11 @@ expect_text err 'no such file or folder'
 
 expect_exit 0 "$PROGRAM" --help
 expect_text out usage
+
+expect_exit 2 "$PROGRAM" --jsno job
+
+# A report that couldn't be written mustn't look like one with nothing to recheck.
+if [ -w /dev/full ]; then
+  expect_exit 3 sh -c '"$PROGRAM" job > /dev/full'
+  expect_text err 'the output is incomplete'
+fi
