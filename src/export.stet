@@ -25,8 +25,43 @@ data FeatureEntry {
 
 data PointEntry { number: Int, east: Meters, north: Meters, level: Meters, code: Text }
 
+spec fn shows_points(entries: [PointEntry], points: [Point]) -> Bool {
+  entries.size == points.size and every at, entry in entries { shows_point(entry, points[at]) }
+}
+
+spec fn shows_point(entry: PointEntry, point: Point) -> Bool {
+  entry.number == point.number
+    and entry.east == point.prism.position.east
+    and entry.north == point.prism.position.north
+    and entry.level == point.level()
+    and entry.code == point.code
+}
+
+spec fn shows_feature(entry: FeatureEntry, feature: Feature) -> Bool {
+  shows_points(entry.points, feature.outline.points)
+    and if entry.area is some(area) {
+      feature.extent == :area(area)
+    } else {
+      feature.extent is :flawed(_)
+    }
+}
+
 pub fn to_json(survey: Survey, comparison: Comparison) -> Text {
-  document = Document {
+  claim result.ends_with("\n")
+  claim json.spells(result.bytes[..result.size - 1], document(survey, comparison))
+
+  json.encode(document(survey, comparison)) + "\n"
+}
+
+fn document(survey: Survey, comparison: Comparison) -> Document {
+  // It has all of the survey's points, areas and things to recheck, each in its place.
+  claim result.features.size == survey.features.size
+  claim every at, entry in result.features { shows_feature(entry, survey.features[at]) }
+  claim shows_points(result.alone, survey.alone) and shows_points(result.canceled, survey.canceled)
+  claim result.recheck.size == survey.to_recheck.size
+  claim every at, message in result.recheck { message == survey.to_recheck[at].message() }
+
+  Document {
     job: survey.name,
     old_reader: comparison.text(),
     recheck: survey.to_recheck.map(item => item.message()),
@@ -34,8 +69,6 @@ pub fn to_json(survey: Survey, comparison: Comparison) -> Text {
     alone: point_entries(survey.alone),
     canceled: point_entries(survey.canceled),
   }
-
-  json.encode(document) + "\n"
 }
 
 fn feature_entry(feature: Feature) -> FeatureEntry {
