@@ -1,4 +1,5 @@
 import glue
+import ./sample_jobs { Steps, job_text }
 
 const clean_job = "JOB,Test\nCTL,A,100,200,50\nCTL,B,100,300,51\nSTN,A,1.5,B,0\nPOLE,1.8\n"
   + "PT,1,0,90,4,P1 ST\nPT,2,90,90,3,p01\nPT,3,45,80,2,FIND\nPT,4,270,90,3,P1 CL\nEND\n"
@@ -15,6 +16,12 @@ test "the real old reader agrees on a clean job" {
   expect compared("\u{feff}" + clean_job.replace("\n", " \r\n")) == :agrees
   expect compared("JOB,Empty\nEND") == :agrees
   expect with_record("POLE,1.8\nSTN,A,1.5,B,0") == :agrees
+}
+
+test "the real old reader never disagrees on a generated job" (steps: Steps) {
+  expect compared(job_text(steps)) is :agrees | :skipped(_)
+  expect compared(job_text(steps.filter(step => step is :triangle(_) | :shot(_, :find) | :blank)))
+    == :agrees
 }
 
 test "the old reader isn't asked about any other job" {

@@ -1,0 +1,46 @@
+import ./job { Job }
+import ./sample_jobs { Steps, job_text }
+
+fn expected_rows(points: [Point]) -> List<Text> {
+  var rows = List<Text>()
+  if not points.is_empty() { rows.push("point east north level code") }
+  for point in points {
+    place = "{point.prism.position.east} {point.prism.position.north}"
+    note = if point.is_deleted { " (deleted)" } else { "" }
+    rows.push("{point.number} {place} {point.prism.level - point.pole} {point.code}{note}")
+  }
+
+  rows
+}
+
+fn expected_extent(feature: Feature) -> Text {
+  match feature.extent {
+    :area(area) => "area {area} m2"
+    :flawed(:never_closed) => "no area: it was never closed"
+    :flawed(:encloses_nothing) =>
+      "no area: it has fewer than three corners, or has them all in line"
+    :flawed(:crosses_itself(a, b)) => {
+      "no area: it crosses itself, where edge {a.from}-{a.to} meets edge {b.from}-{b.to}"
+    }
+  }
+}
+
+// The columns' widths are left to examples/mill-lane.txt.
+test "the report shows all of a survey, each part under its heading" (steps: Steps) {
+  survey = Survey(Job.parse(job_text(steps)))
+  var expected: List<Text> = ["Job: Sample", "Old reader: failed"]
+  expected.push("Recheck before backfilling: {survey.to_recheck.size}")
+  for item in survey.to_recheck { expected.push(item.message()) }
+  expected.push("Features: {survey.features.size}")
+  for feature in survey.features {
+    label = feature.outline.label
+    expected.push("{label.text()}, {label.kind.title}, {expected_extent(feature)}")
+    expected.extend(expected_rows(feature.outline.points))
+  }
+
+  expected += ["Standing alone: {survey.alone.size}"] + expected_rows(survey.alone)
+  expected += ["Canceled: {survey.canceled.size}"] + expected_rows(survey.canceled)
+
+  lines = text(survey, :failed("oops")).lines().filter(line => not line.is_blank())
+  expect lines.map(line => line.words().list().join(" ")) == expected
+}

@@ -1,0 +1,55 @@
+// Writes jobs from generated steps, with so few places, labels and numbers that they often collide.
+
+pub type Small = Int where 0 <= it <= 7
+
+pub table Typed | text: Str {
+  pit_start     | "P1 ST"
+  pit           | "P1"
+  pit_close     | "p01 cl"
+  pit_cancel    | "P1 X"
+  wall_start    | "W1 ST"
+  wall          | "W1"
+  wall_close    | "W1 CL"
+  find          | "FIND bronze coin"
+  slip          | "W1 C"
+}
+
+pub type Step =
+  | shot(direction: Small, Typed)
+  | triangle(direction: Small)
+  | pole(Small)
+  | move(is_at_a: Bool)
+  | correction(first: Small, last: Small, pole: Small)
+  | deletion(Small)
+  | blank
+
+pub type Steps = List<Step> where it.size <= 24
+
+// The coordinates are too wide for the report's columns, and the levels are on both sides of zero.
+const opening = "JOB,Sample\nCTL,A,-39000000,5806000,0.2\nCTL,B,-39000010,5806000,-0.4\n"
+  + "STN,A,1.5,B,0\nPOLE,1.8\n"
+
+// The shots are numbered from 1.
+pub fn job_text(steps: [Step], has_end: Bool = true) -> Text {
+  var text: Text = opening, count = 0
+  for step in steps {
+    match step {
+      :shot(direction, typed) => add_shot(edit text, edit count, direction, typed.text)
+      :triangle(direction) => for corner, code in ["T2 ST", "T2", "T2 CL"] {
+        add_shot(edit text, edit count, direction + corner, code)
+      }
+      :pole(height) => text.add("POLE,1.{height}\n")
+      :move(is_at_a) => text.add(if is_at_a { "STN,A,1.5,B,0\n" } else { "STN,B,1.6,A,90\n" })
+      :correction(first, last, height) => text.add("FIX,{first},{last},2.{height}\n")
+      :deletion(number) => text.add("DEL,{number}\n")
+      :blank => text.add(" \r\n")
+    }
+  }
+
+  if has_end { text + "END\n" } else { text }
+}
+
+fn add_shot(edit text: Text, edit count: Int, direction: Int, code: Str) {
+  count += 1
+  text.add("PT,{count},{direction % 8 * 45},{85 + direction},{3 + direction % 2},{code}\n")
+}

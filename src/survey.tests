@@ -1,0 +1,76 @@
+import ./sample_jobs { Step, Steps, job_text }
+
+// The line numbers of the corrections and deletions that name a point which hasn't been shot, or a
+// backward range.
+fn doubtful_lines(steps: [Step]) -> List<Int> {
+  var found = List<Int>(), shot_count = 0, line = 5
+  for step in steps {
+    new_shots = if step is :triangle(_) { 3 } else if step is :shot(_, _) { 1 } else { 0 }
+    shot_count += new_shots
+    line += max(new_shots, 1)
+    is_doubtful = match step {
+      :correction(first, last, _) => not (1 <= first <= last <= shot_count)
+      :deletion(number) => not (1 <= number <= shot_count)
+      else => false
+    }
+
+    if is_doubtful { found.push(line) }
+  }
+
+  found
+}
+
+// The claims on Job.parse say nothing of a job that's refused.
+test "a valid job is accepted, and just its doubtful records are to be rechecked" (
+  steps: Steps,
+  has_end: Bool,
+) {
+  listed = Survey(Job.parse(job_text(steps, has_end))).to_recheck
+  lines = listed.filter_map(item => match item {
+    :doubtful_correction(line, _) | :nothing_to_delete(line, _) => some(line)
+    else => none
+  })
+
+  expect lines == doubtful_lines(steps)
+  expect listed.count(item => item is :no_end_record) == if has_end { 0 } else { 1 }
+}
+
+test "just the doubtful codes and the flawed outlines are to be rechecked" (steps: Steps) {
+  parsed = Job.parse(job_text(steps))
+  var open = Set<Text>(), expected = List<Text>(), unstarted = List<(Text, Int)>()
+  for point in parsed.points.filter(point => not point.is_deleted) {
+    label = if point.code.starts_with("p") { "P1" } else { point.code[..2] }
+    if point.code == "W1 C" {
+      expected.push("point {point.number} has the unknown code \"W1 C\", so it stands alone")
+    } else if point.code.ends_with("X") {
+      if not open.has(label) {
+        expected.push("point {point.number} cancels P1, which wasn't open")
+      }
+
+      _ = open.swap_remove(label)
+    } else if not point.code.starts_with("FIND") {
+      if not open.has(label) and not point.code.ends_with("ST") {
+        unstarted.push((label, point.number))
+      }
+
+      open.add(label)
+      if point.code.upper_ascii().ends_with("CL") { _ = open.swap_remove(label) }
+    }
+  }
+
+  survey = Survey(parsed)
+  for (label, number) in unstarted {
+    if not survey.canceled.any(point => point.number == number) {
+      expected.push(
+        "{label} from point {number} has no start code, so earlier points may be missing"
+      )
+    }
+  }
+
+  for feature in survey.features {
+    if feature.extent is :flawed(flaw) { expected.push("{feature.outline.name()} {flaw.text()}") }
+  }
+
+  expected += parsed.to_recheck.map(item => item.message())
+  expect survey.to_recheck.map(item => item.message()).sorted() == expected.sorted()
+}
