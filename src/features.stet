@@ -16,14 +16,18 @@ pub type Flaw = never_closed | crosses_itself(Edge, Edge) | encloses_nothing
 pub type Extent = area(SquareMeters) | flawed(Flaw)
 
 pub type Feature { pub readonly outline: Outline, pub readonly extent: Extent }
-  // An outline has an area just if it was closed, doesn't cross or touch itself, and isn't a line.
-  claim (@extent is :area(_)) == is_sound(@outline)
-  // The area is that of all its shots, and a flaw that's reported is really there.
-  claim is_true_of(@extent, @outline)
-  // `never_crosses` lets neighboring edges off, but they can't run back over each other either.
-  claim if @extent is :area(_) {
-    not geometry.has_corner_on_another_edge(ring_of(places_of(@outline.points)))
-  }
+  // An outline that was never closed, or that crosses or touches itself, has no area.
+  claim if @extent is :area(_) { was_closed(@outline) }
+  claim if @extent is :area(_) { never_crosses(ring_of(places_of(@outline.points))) }
+
+// An outline has an area just if it's sound. That's the area of all its shots, and a flaw that's
+// reported is really there.
+pub spec fn is_measured_right(feature: Feature) -> Bool {
+  opaque
+
+  (feature.extent is :area(_)) == is_sound(feature.outline)
+    and is_true_of(feature.extent, feature.outline)
+}
 
 spec fn is_sound(outline: Outline) -> Bool {
   was_closed(outline)
@@ -82,9 +86,14 @@ spec fn has_point(points: [Point], number: Int, place: Position) -> Bool {
 
 pub fn Feature.new(outline: Outline) -> Feature {
   claim result.outline == outline
+  claim is_measured_right(result)
 
-  proof ring_is_in_line_if_the_places_are(places_of(outline.points))
-  proof geometry.sound_ring_never_doubles_back(ring_of(places_of(outline.points)))
+  // `never_crosses` lets neighboring edges off, but they can't run back over each other either.
+  claim if result.extent is :area(_) {
+    not geometry.has_corner_on_another_edge(ring_of(places_of(outline.points)))
+  }
+
+  proof sound_outline_never_doubles_back(outline)
   Feature { outline, extent: measure(outline) }
 }
 

@@ -41,6 +41,8 @@ pub spec fn crosses_at(ring: [Position], i: Int, j: Int) -> Bool {
 }
 
 pub spec fn never_crosses(ring: [Position]) -> Bool {
+  opaque
+
   every i in 0..ring.size {
     every j in 0..ring.size { not crosses_at(ring, i, j) }
   }
@@ -48,6 +50,8 @@ pub spec fn never_crosses(ring: [Position]) -> Bool {
 
 // A corner is on an edge other than its own two, as it is where a ring doubles back along itself.
 pub spec fn has_corner_on_another_edge(ring: [Position]) -> Bool {
+  opaque
+
   any edge in 0..ring.size {
     any corner in 0..ring.size { is_on_another_edge(ring, edge, corner) }
   }
@@ -86,6 +90,8 @@ pub spec fn is_area_of(ring: [Position], area: SquareMeters) -> Bool {
 
 // No three of the places make a triangle.
 pub spec fn lie_in_line(places: [Position]) -> Bool {
+  opaque
+
   every a in places {
     every b in places {
       every c in places { is_flat(a, b, c) }

@@ -98,6 +98,8 @@ spec fn was_canceled(run: [Point]) -> Bool {
 }
 
 pub spec fn outlined_points(points: [Point]) -> [List<Point>] {
+  opaque
+
   runs(points).filter(run => not was_canceled(run))
 }
 
@@ -106,6 +108,8 @@ pub spec fn lone_points(points: [Point]) -> [Point] {
 }
 
 pub spec fn canceled_points(points: [Point]) -> [Point] {
+  opaque
+
   points.filter(point => point.is_deleted)
     + runs(points).filter(run => was_canceled(run)).flat_map(run => run)
 }

@@ -34,6 +34,8 @@ pub fn Survey.new(job: Job) -> Survey {
   claim is_permutation(result.canceled, outlines.canceled_points(job.points))
   claim result.alone == outlines.lone_points(job.points)
 
+  claim every feature in result.features { features.is_measured_right(feature) }
+
   // Every feature that has no area is on the list to recheck.
   claim every feature in result.features {
     if feature.extent is :flawed(flaw) {
@@ -43,6 +45,7 @@ pub fn Survey.new(job: Job) -> Survey {
 
   assembly = outlines.assemble(job.points)
   measured = assembly.outlines.map(outline => Feature(outline))
+  prove measured.map(feature => feature.outline) == assembly.outlines
   var to_recheck = job.to_recheck + assembly.to_recheck
   for feature in measured {
     if feature.extent is :flawed(flaw) { to_recheck.push(:no_area(feature.outline.name(), flaw)) }

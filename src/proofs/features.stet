@@ -130,3 +130,11 @@ proof fn ring_has_the_same_area(places: [Position]) {
   prove geometry.swept(places[0], places[0]) == 0
   if ring_of(places).size > 0 { shoelace_joins_up_the_path(ring_of(places)) }
 }
+
+proof fn sound_outline_never_doubles_back(outline: Outline) {
+  spec places = places_of(outline.points)
+  claim if is_sound(outline) { not geometry.has_corner_on_another_edge(ring_of(places)) }
+
+  ring_is_in_line_if_the_places_are(places)
+  geometry.sound_ring_never_doubles_back(ring_of(places))
+}
