@@ -104,12 +104,9 @@ fn measure(outline: Outline) -> Extent {
   if not outline.is_closed() { return :flawed(:never_closed) }
   points = corners(outline.points)
   ring = positions(points)
-  prove ring == ring_of(places_of(outline.points))
   proof ring_has_the_same_area(places_of(outline.points))
   proof ring_is_in_line_if_the_places_are(places_of(outline.points))
   if geometry.find_crossing(ring) is some((first, second)) {
-    prove names_edge(edge(points, first), outline.points, first)
-    prove names_edge(edge(points, second), outline.points, second)
     return :flawed(:crosses_itself(edge(points, first), edge(points, second)))
   }
 

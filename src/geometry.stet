@@ -147,8 +147,6 @@ pub fn find_crossing(ring: [Position]) -> (Size, Size)? {
     }
 
     for j in i + 2..ring.size {
-      invariant every done in 0..j { not crosses_at(ring, i, done) }
-
       next = if j + 1 == ring.size { 0 } else { j + 1 }
       if next != i and edges_meet(ring[i], ring[i + 1], ring[j], ring[next]) { return (i, j) }
     }
@@ -181,10 +179,7 @@ pub fn area(ring: [Position]) -> SquareMeters? {
 fn is_all_in_line(ring: [Position]) -> Bool {
   claim result == lie_in_line(ring)
 
-  other = ring.first_where(corner => corner != ring[0]) else {
-    proof one_place_is_in_line(ring)
-    return true
-  }
+  other = ring.first_where(corner => corner != ring[0]) else return true
 
   proof one_line_decides(ring, ring[0], other)
   ring.all(corner => turn(ring[0], other, corner) == 0)

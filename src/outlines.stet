@@ -126,6 +126,7 @@ pub fn assemble(points: [Point]) -> Assembly {
 
   var assembler = Assembler {}
   for at, point in points {
+    // The outlines are the runs so far, and `open` has just those that can still grow.
     invariant has_runs_so_far(assembler.assembly.outlines, assembler.open, points, at)
     invariant assembler.assembly.alone == lone_points(points[..at])
     invariant assembler.assembly.canceled == points[..at].filter(each => each.is_deleted)
@@ -195,7 +196,6 @@ fn without_canceled_outlines(assembly: Assembly) -> Assembly {
     invariant kept.canceled
       == assembly.canceled + all_runs[..at].filter(run => was_canceled(run)).flat_map(run => run)
 
-    prove outline.ends_with(:cancel) == was_canceled(all_runs[at])
     if outline.ends_with(:cancel) {
       if outline.points.size == 1 {
         kept.to_recheck.push(:nothing_to_cancel(outline.label, outline.points[0].number))

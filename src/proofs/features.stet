@@ -52,11 +52,7 @@ proof fn merging_leaves_the_path(points: [Point], at: Int) {
   claim places_of(merged(points[..at + 1])) == path_to(places_of(points), at)
   claim every corner in merged(points[..at + 1]) { points.has(corner) }
 
-  if at > 0 {
-    merging_leaves_the_path(points, at - 1)
-    path_grows(places_of(points), at)
-    prove points[..at + 1][..at] == points[..at]
-  }
+  if at > 0 { merging_leaves_the_path(points, at - 1) }
 }
 
 proof fn merging_leaves_the_ring(points: [Point]) {
@@ -67,7 +63,6 @@ proof fn merging_leaves_the_ring(points: [Point]) {
 
   if points.size > 0 {
     merging_leaves_the_path(points, points.size - 1)
-    path_has_every_place(places_of(points), points.size - 1)
     ring_is_the_whole_path(places_of(points))
   }
 }
@@ -81,9 +76,6 @@ proof fn ring_is_in_line_if_the_places_are(places: [Position]) {
   if ring_of(places).size > 0 {
     prove every place in places { ring_of(places).has(place) }
     prove every corner in ring_of(places) { places.has(corner) }
-  } else {
-    prove every place in places { place == places[0] }
-    prove geometry.is_flat(places[0], places[0], places[0])
   }
 }
 
@@ -112,11 +104,7 @@ proof fn path_sweeps_the_same(places: [Position], at: Int) {
   require 0 <= at < places.size
   claim swept_along(path_to(places, at)) == swept_along(places[..at + 1])
 
-  if at > 0 {
-    path_sweeps_the_same(places, at - 1)
-    path_grows(places, at)
-    prove geometry.swept(places[at], places[at]) == 0
-  }
+  if at > 0 { path_sweeps_the_same(places, at - 1) }
 }
 
 proof fn ring_has_the_same_area(places: [Position]) {
@@ -127,8 +115,6 @@ proof fn ring_has_the_same_area(places: [Position]) {
   path_has_every_place(places, places.size - 1)
   path_sweeps_the_same(places, places.size - 1)
   shoelace_joins_up_the_path(places)
-  prove geometry.swept(places[0], places[0]) == 0
-  if ring_of(places).size > 0 { shoelace_joins_up_the_path(ring_of(places)) }
 }
 
 proof fn sound_outline_never_doubles_back(outline: Outline) {

@@ -70,7 +70,7 @@ proof fn edges_that_pass_share_a_point(a: Position, b: Position, c: Position, d:
         prove coincide(a, b, c, d, Fractions { ..at, t: at.n }) by { is_along(a, b, d) }
       } else {
         spec at = along(c, d, a)
-        prove coincide(a, b, c, d, Fractions { s: 0, t: at.s, n: at.n }) by { is_along(c, d, a) }
+        prove coincide(a, b, c, d, Fractions { s: 0, t: at.s, n: at.n })
       }
     }
   }
@@ -101,6 +101,7 @@ proof fn an_end_is_within(a: Position, b: Position, c: Position, d: Position) {
   require turn(a, b, c) == 0, turn(a, b, d) == 0, turn(c, d, a) == 0, turn(c, d, b) == 0
   claim is_within(a, b, c) or is_within(a, b, d) or is_within(c, d, a)
 
+  // On an axis that the line runs along, c or d is between a and b, or else a is between c and d.
   one_axis_decides(a, b, c)
   one_axis_decides(a, b, d)
   one_axis_decides(c, d, a)
@@ -151,21 +152,10 @@ proof fn turn_is_swept(a: Position, b: Position, c: Position) {
   claim is_flat(a, b, c) == (turn(a, b, c) == 0)
 }
 
-proof fn one_place_is_in_line(places: [Position]) {
-  require every place in places { place == places[0] }
-  claim lie_in_line(places)
-
-  if places.size > 0 { turn_is_swept(places[0], places[0], places[0]) }
-}
-
 // If the places are in line at all, it's the line through any two of them.
 proof fn one_line_decides(places: [Position], p: Position, q: Position) {
   require places.has(p), places.has(q), p != q
   claim lie_in_line(places) == every place in places { turn(p, q, place) == 0 }
-
-  prove every place in places { is_flat(p, q, place) == (turn(p, q, place) == 0) } by {
-    turn_is_swept(p, q, place)
-  }
 
   if every place in places { turn(p, q, place) == 0 } {
     prove every a in places {
@@ -182,6 +172,7 @@ proof fn three_on_a_line(p: Position, q: Position, a: Position, b: Position, c: 
   require p != q, turn(p, q, a) == 0, turn(p, q, b) == 0, turn(p, q, c) == 0
   claim is_flat(a, b, c)
 
+  // p and q differ on some axis, so one of these leaves the turn zero.
   prove (q.east.units - p.east.units) * turn(a, b, c) == 0
   prove (q.north.units - p.north.units) * turn(a, b, c) == 0
 
@@ -214,9 +205,9 @@ proof fn triangle_is_flat(ring: [Position], edge: Int, corner: Int) {
   spec b = ring[after(edge, 3)]
   spec p = ring[corner]
   edges_that_share_a_point_pass(a, b, p, p)
+
+  // These three are the whole ring.
   prove turn(a, b, p) == 0
-  prove every place in ring { place == a or place == b or place == p }
-  if a == b { one_place_is_in_line(ring) } else { one_line_decides(ring, a, b) }
 }
 
 // With four corners or more, one of the corner's own two edges isn't a neighbor of the other edge.
@@ -233,6 +224,8 @@ proof fn one_of_its_edges_crosses(ring: [Position], edge: Int, corner: Int) {
     ring[own],
     ring[after(own, ring.size)],
   )
+
+  // So the corner is where those two edges cross.
   prove crosses_at(ring, min(edge, own), max(edge, own))
 }
 

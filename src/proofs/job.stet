@@ -16,9 +16,6 @@ proof fn point_stays_as_recorded(
 ) {
   require is_as_recorded(before, found, at), is_updated(before, after, record)
   claim is_as_recorded(after, found + [record], at)
-
-  prove (found + [record])[..at] == found[..at]
-  prove (found + [record])[at + 1..] == found[at + 1..] + [record]
 }
 
 proof fn one_more_record(before: Job, after: Job, record: Record) {

@@ -102,17 +102,10 @@ proof fn when_a_run_begins(before: Assembler, points: [Point], at: Int) {
     == (label_of(points[at]) is some(label)
       and (does(points[at], label, :start) or not before.open.has(label)))
 
-  one_more_point(points, at, at)
   if label_of(points[at]) is some(label) {
     if not does(points[at], label, :start) and before.open.get(label) is some(index) {
       spec first = firsts(points, at)[index]
-      prove has_run(before.assembly.outlines[index], index, before.open, points, first, at)
       one_more_point(points, first, at)
-      prove are_joined(points, first, at)
-    } else {
-      prove every earlier in 0..at { not are_joined(points, earlier, at) } by {
-        one_more_point(points, earlier, at)
-      }
     }
   }
 }
@@ -157,22 +150,10 @@ proof fn runs_grow(before: Assembler, after: Assembler, points: [Point], at: Int
     one_more_point(points, at, at)
     run_is_empty_at_first(points, at, at)
     prove run_so_far(points, at, at + 1) == [points[at]]
-    prove has_run(now[count], count, after.open, points, at, at + 1)
-  }
-
-  prove every i in 0..at + 1 {
-    if is_open(points, i, at + 1) and label_of(points[i]) is some(label) { after.open.has(label) }
-  } by {
-    one_more_point(points, i, at)
   }
 }
 
 proof fn runs_are_complete(outlines: [Outline], open: Map<Label, Size>, points: [Point]) {
   require has_runs_so_far(outlines, open, points, points.size)
   claim outlines.map(outline => outline.points) == runs(points)
-
-  prove runs(points).size == outlines.size
-  prove every index, outline in outlines { outline.points == runs(points)[index] } by {
-    prove has_run(outline, index, open, points, firsts(points, points.size)[index], points.size)
-  }
 }
