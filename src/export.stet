@@ -38,7 +38,10 @@ spec fn shows_point(entry: PointEntry, point: Point) -> Bool {
 }
 
 spec fn shows_feature(entry: FeatureEntry, feature: Feature) -> Bool {
-  shows_points(entry.points, feature.outline.points)
+  entry.label == feature.outline.label.text()
+    and entry.kind == feature.outline.label.kind.name
+    and entry.closed == feature.outline.is_closed()
+    and shows_points(entry.points, feature.outline.points)
     and if entry.area is some(area) {
       feature.extent == :area(area)
     } else {
