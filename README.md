@@ -43,20 +43,59 @@ A job is clean if it has one setup, one pole height, no corrections, no canceled
 to recheck. The old reader can't be trusted with any other.
 
 ## What's proved
-- Every point that was read is in one feature, stands alone or is listed as canceled. None is lost,
-  listed twice or altered on the way.
-- A feature holds only points that were coded with its label and weren't deleted.
-- A height correction sets the pole height of the earlier points in its range. It changes nothing
-  else about any point, nor the setup and pole height that later shots use.
-- Each shot is placed from the latest `STN` and `POLE` records before it.
-- A feature has an area only if its last point has the close code, and no two of its edges, other
-  than neighbors, have any point in common. Every feature without an area is on the list to recheck.
+These hold for every job that's accepted. `stet prove --list-claims` prints the exact claims, and
+src/proofs/ has the longer reasons.
+
+**Reading**
+- No line that isn't blank is skipped, and there's one point for each shot, in order.
+- Each point is placed from the latest `STN` before its shot, and from nothing after it.
+- Its level is the prism's, less the pole height of the last later `FIX` that covers it, or else of
+  the latest `POLE` before it. So a correction changes only the levels of the points that it covers.
+- A point is deleted just if a later `DEL` names it.
+
+**Joining**
+- Every point is in one feature, stands alone or is listed as canceled. None is lost, listed twice
+  or altered on the way.
+- Each use of a label is one feature, with just its own points in the order that they were shot. If
+  it ended with a cancel, its points are all canceled instead.
+- A deleted point is canceled, and any other point with no outline's code stands alone.
+
+**Areas**
+- A feature has an area if, and only if, its last point has the close code, its points aren't all in
+  line, and no two of its edges, other than neighbors, have a point in common. Only shots in a row at
+  exactly one place, or a close exactly on the start, are merged into one corner.
+- An outline with an area doesn't double back: no corner is on any edge but its own two.
+- The area is the shoelace formula's over all of its points, to the nearest 0.001 m2.
+- Every feature without an area is on the list to recheck, and the reason given is true. If that's a
+  crossing, the two edges that it names do meet.
+
+**The old reader**
+- It's given the job's text, once, if the job is clean. Otherwise it isn't called.
+- It's said to agree just if it has the same points, each coordinate within 1 mm once it's rounded
+  to millimeters, and the same outlines, with areas that pass a test which isn't proved.
+- Each point or outline that differs is an item to recheck. So is a failure, or a list of points or
+  of outlines that can't be lined up with ours, which is one item.
+
+**Output**
+- Unless writing fails, what's printed is the report or the JSON for the text that was read. The
+  exit code is then 0 if there's nothing to recheck, and otherwise 1.
+- The JSON has each feature, point, level, area and item to recheck in its place.
 
 ## What's only tested
-Parsing records and codes, the trigonometry, which points a start or a cancel takes, merging a corner
-that was shot twice, that a sound outline does get an area and what that area is, the comparison with
-the old reader, and printing. test/site_test.py surveys made-up sites of up to 100,000 points with
-the old writer, and checks the results against where the points really are.
+The proofs take these as given, so a mistake in one would leave them true:
+- Reading the input, parsing one line into a record, and parsing a code.
+- The trigonometry that sets up the instrument and places a shot.
+- That the shoelace formula gives the area. It's checked against a count of grid points.
+- How far the old reader's area may be from ours, and the Python that calls that reader.
+- The wording of labels and messages, and all of the text report.
+
+No proof says which jobs are refused, or that a valid one is accepted. Nor does one cover the rest of
+the list to recheck: doubtful corrections, deletions and codes, and a missing `END`. The tests try
+these on examples and on generated jobs. test/site_test.py also surveys made-up sites of up to 100,000
+points with the old writer, and checks the results against where the points really are.
+
+The proofs are about runs that finish. Indexes and sums that aren't proved safe are checked as the
+program runs, and a failed check ends it with 101.
 
 A job of a million points takes about 8 seconds and 400 MB. The search for crossings tries every pair
-of edges, so a single outline of 100,000 points takes about 5 seconds.
+of edges, so a single outline of 100,000 points takes 5 to 10 seconds.
