@@ -1,4 +1,5 @@
 import glue
+import sim
 import ./sample_jobs { Steps, job_text }
 
 const clean_job = "JOB,Test\nCTL,A,100,200,50\nCTL,B,100,300,51\nSTN,A,1.5,B,0\nPOLE,1.8\n"
@@ -93,4 +94,16 @@ test "an exception in the old reader comes back as a failure" {
 test "an old reader that fails is to be rechecked" {
   OldReader.read_job.answer_next(each(:failed(glue.LibraryError { message: "oops" }), :malformed))
   expect compared(clean_job).to_recheck().size == 1
+}
+
+// If the old reader's process dies, the call of it panics.
+type CrashingReader {}
+
+CrashingReader is OldReader {
+  fn read_job(self, _text: Str) -> OldReader.read_job { panic("the library's process ended") }
+}
+
+test "an old reader that crashes is to be rechecked" with OldReader = CrashingReader {} {
+  sim.allow_panics(1)
+  expect compared(clean_job) == :failed("it crashed")
 }
