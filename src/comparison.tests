@@ -1,6 +1,7 @@
 import glue
 import sim
-import ./sample_jobs { Steps, job_text }
+import ./broken_reader { BrokenReader }
+import ./sample_jobs { Steps, clean_job_text, job_text }
 
 const clean_job = "JOB,Test\nCTL,A,100,200,50\nCTL,B,100,300,51\nSTN,A,1.5,B,0\nPOLE,1.8\n"
   + "PT,1,0,90,4,P1 ST\nPT,2,90,90,3,p01\nPT,3,45,80,2,FIND\nPT,4,270,90,3,P1 CL\nEND\n"
@@ -21,8 +22,7 @@ test "the real old reader agrees on a clean job" {
 
 test "the real old reader never disagrees on a generated job" (steps: Steps) {
   expect compared(job_text(steps)) is :agrees | :skipped(_)
-  expect compared(job_text(steps.filter(step => step is :triangle(_) | :shot(_, :find) | :blank)))
-    == :agrees
+  expect compared(clean_job_text(steps)) == :agrees
 }
 
 test "the old reader isn't asked about any other job" {
@@ -96,14 +96,8 @@ test "an old reader that fails is to be rechecked" {
   expect compared(clean_job).to_recheck().size == 1
 }
 
-// If the old reader's process dies, the call of it panics.
-type CrashingReader {}
-
-CrashingReader is OldReader {
-  fn read_job(self, _text: Str) -> OldReader.read_job { panic("the library's process ended") }
-}
-
-test "an old reader that crashes is to be rechecked" with OldReader = CrashingReader {} {
+test "an old reader that crashes is to be rechecked"
+    with OldReader = BrokenReader { fault: :crash } {
   sim.allow_panics(1)
   expect compared(clean_job) == :failed("it crashed")
 }

@@ -1,6 +1,9 @@
 // These tests run the real main on a simulated machine.
+import sim
 import server/scenarios { CommandResult, run_command, start_command, write_file }
+import ./broken_reader { BrokenReader, Fault }
 import ./old_reader { OldReader, OldReading }
+import ./sample_jobs { Steps, clean_job_text }
 
 const one_point = "JOB,Test\nCTL,A,100,200,50\nCTL,B,100,300,51\nSTN,A,1.5,B,0\nPOLE,1.8\n"
   + "PT,1,90,90,4,LEVEL\nEND\n"
@@ -66,6 +69,19 @@ test "a disagreement with the old reader is listed to recheck, and exits with 1"
     expect result.exit_code == 1
     expect result.stdout.contains("backfilling: 1\n  the old reader doesn't find the same points\n")
   })
+}
+
+test "however the old reader fails, the survey is whole, and lists that to recheck" (
+  steps: Steps,
+  fault: Fault,
+) {
+  sim.allow_panics(1)
+  text = clean_job_text(steps)
+  with OldReader = BrokenReader { fault } {
+    found = examine(text)
+    expect found.comparison is :failed(_) and found.survey.to_recheck is [:old_reader(_)]
+    expect Survey { ..found.survey, to_recheck: [] } == Survey(Job.parse(text))
+  }
 }
 
 test "--json prints the same findings, and leaves out an area that there isn't" with scenarios {

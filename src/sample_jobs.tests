@@ -49,6 +49,11 @@ pub fn job_text(steps: [Step], has_end: Bool = true) -> Text {
   if has_end { text + "END\n" } else { text }
 }
 
+// Keeps only the steps that leave a job clean.
+pub fn clean_job_text(steps: [Step]) -> Text {
+  job_text(steps.filter(step => step is :triangle(_) | :shot(_, :find) | :blank))
+}
+
 fn add_shot(edit text: Text, edit count: Int, direction: Int, code: Str) {
   count += 1
   text.add("PT,{count},{direction % 8 * 45},{85 + direction},{3 + direction % 2},{code}\n")

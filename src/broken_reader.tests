@@ -1,0 +1,17 @@
+// Stands in for the old reader, and goes wrong in each way that a Python process can.
+import glue
+import ./old_reader { OldReader }
+
+pub type Fault = exception | garbled_answer | crash
+
+pub data BrokenReader { fault: Fault }
+
+pub BrokenReader is OldReader {
+  fn read_job(self, _text: Str) -> OldReader.read_job {
+    match @fault {
+      :exception => :failed(glue.LibraryError { message: "MemoryError" })
+      :garbled_answer => :malformed
+      :crash => panic("the library's process ended")
+    }
+  }
+}
