@@ -70,7 +70,8 @@ src/proofs/ has the longer reasons.
   crossing, the two edges that it names do meet.
 
 **The old reader**
-- It's given the job's text, once, if the job is clean. Otherwise it isn't called.
+- It's called only for a clean job, at most once, with the job's text. A clean job is always compared
+  with its answer, or else the old reader is said to have failed.
 - It's said to agree just if it has the same points, each coordinate within 1 mm once it's rounded
   to millimeters, and the same outlines, with areas that pass a test which isn't proved.
 - Each point or outline that differs is an item to recheck. So is a failure, or a list of points or
@@ -87,6 +88,7 @@ The proofs take these as given, so a mistake in one would leave them true:
 - The trigonometry that sets up the instrument and places a shot.
 - That the shoelace formula gives the area. It's checked against a count of grid points.
 - How far the old reader's area may be from ours, and the Python that calls that reader.
+- That the report outlives a crash of the old reader, and that one which works isn't said to fail.
 - The wording of labels and messages, and all of the text report.
 
 No proof says which jobs are refused, or that a valid one is accepted. Nor does one cover the rest of

@@ -72,9 +72,9 @@ spec fn is_mismatched(ours: [Feature], theirs: [OldOutline], at: Int) -> Bool {
 
 // The old reader was asked once if the job is clean, and otherwise never, and this is the outcome.
 pub spec fn is_outcome(comparison: Comparison, text: Str, job: Job, survey: Survey) -> Bool {
-  OldReader.read_job.calls.size == (if is_clean(job, survey) { 1 } else { 0 })
+  old_reader.ask.calls.size == (if is_clean(job, survey) { 1 } else { 0 })
     and (comparison is :skipped(_)) == not is_clean(job, survey)
-    and every OldReader.read_job(given) returned answer {
+    and every old_reader.ask(given) returned answer {
       given == text and is_judgment(comparison, answer, job, survey)
     }
 }
@@ -98,7 +98,7 @@ pub fn compare(text: Str, job: Job, survey: Survey) -> Comparison {
   claim is_outcome(result, text, job, survey)
 
   if complication(job, survey) is some(reason) { return :skipped(reason) }
-  match OldReader.read_job(text) {
+  match old_reader.ask(text) {
     :ok(reading) => {
       found = point_differences(job.points, reading) + outline_differences(survey.features, reading)
       if found.is_empty() { :agrees } else { :differs(found) }

@@ -7,8 +7,12 @@ import system
 import ./comparison { Comparison }
 import ./export
 import ./job { Job }
+import ./old_reader { OldReader }
 import ./report
 import ./survey { Survey }
+
+// Any other call of the old reader would take the report with it in a crash.
+claim never uses OldReader except [old_reader.ask]
 
 // Reads a survey job from FILE or standard input, and prints its features and a list to recheck
 // before backfilling. Exits with 1 if there's anything on that list.
