@@ -1,8 +1,9 @@
 // Stands in for the old reader, and goes wrong in each way that a Python process can.
 import glue
-import ./old_reader { OldReader }
+import tasks
+import ./old_reader { OldReader, OldReading }
 
-pub type Fault = exception | garbled_answer | crash
+pub type Fault = exception | garbled_answer | crash | hang
 
 pub data BrokenReader { fault: Fault }
 
@@ -12,6 +13,10 @@ pub BrokenReader is OldReader {
       :exception => :failed(glue.LibraryError { message: "MemoryError" })
       :garbled_answer => :malformed
       :crash => panic("the library's process ended")
+      :hang => {
+        _ = tasks.sleep(24h)
+        :ok(OldReading { points: [], outlines: [] })
+      }
     }
   }
 }

@@ -101,3 +101,7 @@ test "an old reader that crashes is to be rechecked"
   sim.allow_panics(1)
   expect compared(clean_job) == :failed("it crashed")
 }
+
+test "an old reader that hangs is to be rechecked" with OldReader = BrokenReader { fault: :hang } {
+  expect compared(clean_job) == :failed("it gave no answer in time")
+}
