@@ -3,7 +3,9 @@ import glue
 import tasks
 import ./old_reader { OldReader, OldReading }
 
-pub type Fault = exception | garbled_answer | crash | hang
+pub type Fault = exception | garbled_answer | crash | hang(seconds: TooLong)
+
+pub type TooLong = Int where 60 < it <= 1_000_000
 
 pub data BrokenReader { fault: Fault }
 
@@ -13,8 +15,8 @@ pub BrokenReader is OldReader {
       :exception => :failed(glue.LibraryError { message: "MemoryError" })
       :garbled_answer => :malformed
       :crash => panic("the library's process ended")
-      :hang => {
-        _ = tasks.sleep(24h)
+      :hang(seconds) => {
+        _ = tasks.sleep(Duration.from_seconds(seconds))
         :ok(OldReading { points: [], outlines: [] })
       }
     }

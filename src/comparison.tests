@@ -102,6 +102,7 @@ test "an old reader that crashes is to be rechecked"
   expect compared(clean_job) == :failed("it crashed")
 }
 
-test "an old reader that hangs is to be rechecked" with OldReader = BrokenReader { fault: :hang } {
+test "an old reader that hangs is to be rechecked"
+    with OldReader = BrokenReader { fault: :hang(86_400) } {
   expect compared(clean_job) == :failed("it gave no answer in time")
 }

@@ -71,14 +71,16 @@ test "a disagreement with the old reader is listed to recheck, and exits with 1"
   })
 }
 
-test "however the old reader fails, the survey is whole, and lists that to recheck" (
+test "however the old reader fails, the whole survey comes in a minute, and says so" (
   steps: Steps,
   fault: Fault,
 ) {
   sim.allow_panics(1)
   text = clean_job_text(steps)
   with OldReader = BrokenReader { fault } {
+    start = Clock.monotonic()
     found = examine(text)
+    expect Clock.monotonic() - start < 61s
     expect found.comparison is :failed(_) and found.survey.to_recheck is [:old_reader(_)]
     expect Survey { ..found.survey, to_recheck: [] } == Survey(Job.parse(text))
   }
