@@ -37,4 +37,5 @@ SPEC.md is a short brief, so these were decided without the owner.
   counts as crossing, but shots in a row at exactly one place, or a close exactly on the start, are
   one corner. An outline whose corners are all in line has no area, but a thin one may get 0.000.
 - The old reader agrees if it has the same outlines, each coordinate within 1 mm, and each area within
-  what such a shift could cause. If it fails, the report is still printed, and lists that to recheck.
+  what such a shift could cause. If it fails, crashes or takes more than a minute, the report is
+  still printed, and lists that to recheck.

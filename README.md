@@ -88,7 +88,8 @@ The proofs take these as given, so a mistake in one would leave them true:
 - The trigonometry that sets up the instrument and places a shot.
 - That the shoelace formula gives the area. It's checked against a count of grid points.
 - How far the old reader's area may be from ours, and the Python that calls that reader.
-- That the report outlives a crash of the old reader, and that one which works isn't said to fail.
+- That the report outlives a crash or a hang of the old reader, and that one which works isn't said
+  to fail.
 - The wording of labels and messages, and all of the text report.
 
 No proof says which jobs are refused, or that a valid one is accepted. Nor does one cover the rest of

@@ -1,6 +1,6 @@
 // Stands in for the old reader, and goes wrong in each way that a Python process can.
 import glue
-import tasks
+import sim
 import ./old_reader { OldReader, OldReading }
 
 pub type Fault = exception | garbled_answer | crash | hang(seconds: TooLong)
@@ -16,7 +16,7 @@ pub BrokenReader is OldReader {
       :garbled_answer => :malformed
       :crash => panic("the library's process ended")
       :hang(seconds) => {
-        _ = tasks.sleep(Duration.from_seconds(seconds))
+        Sim.delay(seconds * 1000)
         :ok(OldReading { points: [], outlines: [] })
       }
     }

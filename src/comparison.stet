@@ -104,7 +104,8 @@ pub fn compare(text: Str, job: Job, survey: Survey) -> Comparison {
       if found.is_empty() { :agrees } else { :differs(found) }
     }
     :failed(error) => :failed(error.message)
-    :timed_out | :canceled | :malformed => :failed("it gave no answer")
+    :timed_out => :failed("it gave no answer in time")
+    :canceled | :malformed => :failed("it gave no answer")
   }
 }
 

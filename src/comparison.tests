@@ -103,6 +103,6 @@ test "an old reader that crashes is to be rechecked"
 }
 
 test "an old reader that hangs is to be rechecked"
-    with OldReader = BrokenReader { fault: :hang(86_400) } {
+    with OldReader = BrokenReader { fault: :hang(3600) } {
   expect compared(clean_job) == :failed("it gave no answer in time")
 }

@@ -7,7 +7,8 @@ pub data OldOutline { label: Text, numbers: List<Int>, area: F64? }
 pub data OldReading { points: List<OldPoint>, outlines: List<OldOutline> }
 
 pub port OldReader {
-  read_job(text: Str) readonly within forever -> ok(OldReading) | failed(glue.LibraryError)
+  // It reads a million points in about five seconds.
+  read_job(text: Str) readonly within 1m -> ok(OldReading) | failed(glue.LibraryError)
 }
 
 // A call of the port panics if Python's process dies, so this makes it in a task of its own.
