@@ -63,6 +63,13 @@ test "codes that make no sense keep their points, and are to be rechecked" {
   ]
 }
 
+// The crew closed the pit too soon, went on with it, and then gave it up.
+test "an outline with no start code is to be rechecked, even if it's then canceled" {
+  typed = "P1 ST,P1,P1 CL,P1,P1 X"
+  expect summary(typed) == "P1 [1, 2, 3] closed; alone []; canceled [4, 5]"
+  expect messages(typed) == ["P1 from point 4 has no start code, so earlier points may be missing"]
+}
+
 table Typed   | text: Str {
   wall_start  | "W1 ST"
   wall        | "W1"
