@@ -114,6 +114,21 @@ pub spec fn canceled_points(points: [Point]) -> [Point] {
     + runs(points).filter(run => was_canceled(run)).flat_map(run => run)
 }
 
+// Every code that counts is known, and every use of a label begins with its start code.
+pub spec fn are_well_coded(points: [Point]) -> Bool {
+  opaque
+
+  have_known_codes(points) and every run in runs(points) { was_started(run) }
+}
+
+spec fn have_known_codes(points: [Point]) -> Bool {
+  every point in points { point.is_deleted or codes.parse(point.code) is not :unknown }
+}
+
+spec fn was_started(run: [Point]) -> Bool {
+  run.first() is some(first) and codes.parse(first.code) is :outline(_, :start)
+}
+
 pub fn assemble(points: [Point]) -> Assembly {
   // No point is lost, listed twice, altered or made up.
   claim every point: Point { times_listed(result, point) == times_in(points, point) }
@@ -123,6 +138,9 @@ pub fn assemble(points: [Point]) -> Assembly {
   claim result.outlines.map(outline => outline.points) == outlined_points(points)
   claim result.alone == lone_points(points)
   claim is_permutation(result.canceled, canceled_points(points))
+
+  // No slip in the codes goes unnoticed.
+  claim result.to_recheck.is_empty() == are_well_coded(points)
 
   var assembler = Assembler {}
   for at, point in points {

@@ -43,6 +43,9 @@ pub fn Survey.new(job: Job) -> Survey {
     }
   }
 
+  // A job with a slip in its codes always has something to recheck.
+  claim if result.to_recheck.is_empty() { outlines.are_well_coded(job.points) }
+
   assembly = outlines.assemble(job.points)
   measured = assembly.outlines.map(outline => Feature(outline))
   prove measured.map(feature => feature.outline) == assembly.outlines

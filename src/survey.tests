@@ -37,7 +37,7 @@ test "a valid job is accepted, and just its doubtful records are to be rechecked
 
 test "just the doubtful codes and the flawed outlines are to be rechecked" (steps: Steps) {
   parsed = Job.parse(job_text(steps))
-  var open = Set<Text>(), expected = List<Text>(), unstarted = List<(Text, Int)>()
+  var open = Set<Text>(), expected = List<Text>()
   for point in parsed.points.filter(point => not point.is_deleted) {
     label = if point.code.starts_with("p") { "P1" } else { point.code[..2] }
     if point.code == "W1 C" {
@@ -50,7 +50,8 @@ test "just the doubtful codes and the flawed outlines are to be rechecked" (step
       _ = open.swap_remove(label)
     } else if not point.code.starts_with("FIND") {
       if not open.has(label) and not point.code.ends_with("ST") {
-        unstarted.push((label, point.number))
+        name = "{label} from point {point.number}"
+        expected.push("{name} has no start code, so earlier points may be missing")
       }
 
       open.add(label)
@@ -59,14 +60,6 @@ test "just the doubtful codes and the flawed outlines are to be rechecked" (step
   }
 
   survey = Survey(parsed)
-  for (label, number) in unstarted {
-    if not survey.canceled.any(point => point.number == number) {
-      expected.push(
-        "{label} from point {number} has no start code, so earlier points may be missing"
-      )
-    }
-  }
-
   for feature in survey.features {
     if feature.extent is :flawed(flaw) { expected.push("{feature.outline.name()} {flaw.text()}") }
   }
