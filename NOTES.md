@@ -31,8 +31,9 @@ SPEC.md is a short brief, so these were decided without the owner.
 - Codes may be in either case, and W01 is W1. A point has one code, so a shared corner is shot twice.
 - A point with an unknown or empty code stands alone, and is to be rechecked.
 - A label can be used again. Starting one that's still open leaves the earlier outline never closed.
-- Continuing or closing a label that isn't open starts an outline, which is to be rechecked but may
-  have an area. Canceling one cancels only that point, and is to be rechecked.
+- Continuing or closing a label that isn't open starts an outline, which may have an area. It's to be
+  rechecked, even if it's later canceled. Canceling a label that isn't open cancels only that point,
+  and is to be rechecked.
 - An area is on the plan, from corners rounded to millimeters, and is rounded to 0.001 m2. Touching
   counts as crossing, but shots in a row at exactly one place, or a close exactly on the start, are
   one corner. An outline whose corners are all in line has no area, but a thin one may get 0.000.

@@ -59,6 +59,8 @@ src/proofs/ has the longer reasons.
 - Each use of a label is one feature, with just its own points in the order that they were shot. If
   it ended with a cancel, its points are all canceled instead.
 - A deleted point is canceled, and any other point with no outline's code stands alone.
+- If a point that isn't deleted has an unknown code, or a use of a label doesn't begin with its start
+  code, the list to recheck isn't empty.
 
 **Areas**
 - A feature has an area if, and only if, its last point has the close code, its points aren't all in
@@ -93,9 +95,10 @@ The proofs take these as given, so a mistake in one would leave them true:
 - The wording of labels and messages, and all of the text report.
 
 No proof says which jobs are refused, or that a valid one is accepted. Nor does one cover the rest of
-the list to recheck: doubtful corrections, deletions and codes, and a missing `END`. The tests try
-these on examples and on generated jobs. test/site_test.py also surveys made-up sites of up to 100,000
-points with the old writer, and checks the results against where the points really are.
+the list to recheck: doubtful corrections and deletions, a missing `END`, and which item each doubtful
+code gets. The tests try these on examples and on generated jobs. test/site_test.py also surveys
+made-up sites of up to 100,000 points with the old writer, and checks the results against where the
+points really are.
 
 The proofs are about runs that finish. Indexes and sums that aren't proved safe are checked as the
 program runs, and a failed check ends it with 101.

@@ -148,6 +148,7 @@ pub fn assemble(points: [Point]) -> Assembly {
     invariant has_runs_so_far(assembler.assembly.outlines, assembler.open, points, at)
     invariant assembler.assembly.alone == lone_points(points[..at])
     invariant assembler.assembly.canceled == points[..at].filter(each => each.is_deleted)
+    invariant assembler.assembly.to_recheck.is_empty() == have_known_codes(points[..at])
 
     spec before = assembler
     assembler.add(point)
@@ -202,6 +203,8 @@ fn without_canceled_outlines(assembly: Assembly) -> Assembly {
   claim result.outlines.map(outline => outline.points)
     == all_runs.filter(run => not was_canceled(run))
   claim result.alone == assembly.alone
+  claim result.to_recheck.is_empty()
+    == (assembly.to_recheck.is_empty() and every run in all_runs { was_started(run) })
   claim is_permutation(
     result.canceled,
     assembly.canceled + all_runs.filter(run => was_canceled(run)).flat_map(run => run),
@@ -213,17 +216,17 @@ fn without_canceled_outlines(assembly: Assembly) -> Assembly {
       == all_runs[..at].filter(run => not was_canceled(run))
     invariant kept.canceled
       == assembly.canceled + all_runs[..at].filter(run => was_canceled(run)).flat_map(run => run)
+    invariant kept.to_recheck.is_empty()
+      == (assembly.to_recheck.is_empty() and every run in all_runs[..at] { was_started(run) })
 
-    if outline.ends_with(:cancel) {
-      if outline.points.size == 1 {
-        kept.to_recheck.push(:nothing_to_cancel(outline.label, outline.points[0].number))
-      }
-
-      kept.canceled.extend(outline.points)
-    } else {
-      if not outline.has_start() { kept.to_recheck.push(:no_start(outline.name())) }
-      kept.outlines.push(outline)
+    is_canceled = outline.ends_with(:cancel)
+    if is_canceled and outline.points.size == 1 {
+      kept.to_recheck.push(:nothing_to_cancel(outline.label, outline.points[0].number))
+    } else if not outline.has_start() {
+      kept.to_recheck.push(:no_start(outline.name()))
     }
+
+    if is_canceled { kept.canceled.extend(outline.points) } else { kept.outlines.push(outline) }
   }
 
   kept.canceled.sort_by(point => point.number)
