@@ -1,6 +1,7 @@
 // Reads a job's records in order, and places each point from the setup and pole height in force.
 part proofs/job
 
+import sorted { SortedMap }
 import ./instrument { Instrument, Prism }
 import ./recheck
 import ./records { BadRecord, Control, HeightCorrection, Record, Setup, Shot }
@@ -21,7 +22,7 @@ pub type Job {
   pub readonly has_height_corrections: Bool = false,
   pub readonly records: ProofOnly<List<Record>> = proof_only([]),  // all that have been read
   has_ended: Bool = false,
-  numbers: Set<Size> = Set(),
+  indexes: SortedMap<Int, Size> = SortedMap.new(),  // where each number is in `points`
   controls: Map<Text, Control> = Map(),
   instrument: Instrument? = none,
   pole: Length? = none,
@@ -30,6 +31,12 @@ pub type Job {
   claim every setup: Setup { @setups.has(setup) == @records.has(:setup(setup)) }
   claim every height: Length { @pole_heights.has(height) == @records.has(:pole(height)) }
   claim @has_height_corrections == @records.any(record => record is :correction(_))
+  // `indexes` has every point, and nothing else.
+  claim @indexes.is_valid()
+  claim every at, point in @points { @indexes.get(point.number) is some(index) and index == at }
+  claim every entry in @indexes.entries() {
+    entry.value < @points.size and @points[entry.value].number == entry.key
+  }
 
 pub data BadLine { number: Int, reason: Text }
 
@@ -231,8 +238,8 @@ fn Job.add_shot(edit self, shot: Shot) {
   prism = setup.locate(shot) else fail bad_shot(shot, "lands more than 40000000 m from zero")
 
   // A correction couldn't tell two points with one number apart.
-  if @numbers.has(shot.number) { fail bad_shot(shot, "was already shot") }
-  @numbers.add(shot.number)
+  if @indexes.has(shot.number) { fail bad_shot(shot, "was already shot") }
+  _ = @indexes.put(shot.number, @points.size)
   @points.push(Point { number: shot.number, code: shot.code, prism, pole })
 }
 
@@ -241,19 +248,30 @@ fn bad_shot(shot: Shot, problem: Str) -> BadRecord {
 }
 
 fn Job.correct_height(edit self, correction: HeightCorrection, line: Int) {
+  claim @points.size == old @points.size
+  claim every at, point in @points {
+    is_updated((old @points)[at], point, :correction(correction))
+  }
+
   HeightCorrection { first, last, pole } = correction
-  if first > last or not @numbers.has(first) or not @numbers.has(last) {
+  if first > last or not @indexes.has(first) or not @indexes.has(last) {
     @to_recheck.push(:doubtful_correction(line, correction))
   }
 
-  for edit point in @points {
-    if first <= point.number <= last { point.pole = pole }
+  for index in @indexes_between(first, last) { @points[index].pole = pole }
+}
+
+// Where the points that are numbered from `first` to `last` are in `points`.
+fn Job.indexes_between(self, first: Size, last: Size) -> List<Size> {
+  claim every at in result { at < @points.size and first <= @points[at].number <= last }
+  claim every at, point in @points {
+    if first <= point.number <= last { result.has(at) }
   }
+
+  @indexes.iter().at_least(first).at_most(last).map((_, index) => index)
 }
 
 fn Job.delete(edit self, number: Size, line: Int) {
-  if not @numbers.has(number) { @to_recheck.push(:nothing_to_delete(line, number)) }
-  for edit point in @points {
-    if point.number == number { point.is_deleted = true }
-  }
+  index = @indexes.get(number) else return @to_recheck.push(:nothing_to_delete(line, number))
+  @points[index].is_deleted = true
 }
