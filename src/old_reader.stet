@@ -13,10 +13,10 @@ pub port OldReader {
 
 // A call of the port panics if Python's process dies, so this makes it in a task of its own.
 pub fn ask(text: Str) -> OldReader.read_job {
-  // A reading is always the old reader's own, of this text.
+  // Anything but a failure is the old reader's own answer, to this text.
   claim before OldReader.read_job(given) { given == text }
   claim OldReader.read_job.calls.size <= 1
-  claim if result is :ok(_) {
+  claim if result is not :failed(_) {
     any OldReader.read_job(_) returned answer { identical(answer, result) }
   }
 
