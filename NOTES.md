@@ -10,6 +10,16 @@ SPEC.md is a short brief, so these were decided without the owner.
   it, so such a wall is reported as never closed.
 - **May the instrument stand on a surveyed point?** No, only on a control point. Otherwise a height
   correction to that point would have to move points that it doesn't cover.
+- **Should deleting a start code be rechecked?** It isn't. If an earlier outline with that label was
+  left open, the later points join it, and the two may get one area. That's right if the start was a
+  slip, but not if only its shot was bad. The alternative is to list each such join.
+- **How thin may an outline be?** Any width will do. Three shots along a straight 19 m wall that end
+  with a close may get 0.001 m2, from rounding alone. The alternative is a least width.
+- **Do crews shoot the first corner again to close?** If so, a miss of a few millimeters may count as
+  a crossing, and lose the area. The alternative is a distance within which two shots are one corner.
+- **Does the instrument write a distance of 0 when it gets no reading?** Such a shot is placed at the
+  instrument, and isn't listed to recheck.
+- **Is the pole ever held upside down,** as under an arch? A negative pole height refuses the job.
 
 ## Rules that must always hold
 1. No point is lost or counted twice: each is in one feature, stands alone or is listed as canceled.

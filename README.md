@@ -12,7 +12,8 @@ Building needs Python 3.11 and a C compiler. Keep the folder main.foreign beside
     tmp/main --json < examples/mill-lane.job
 
 It exits with 0 if there's nothing to recheck, 1 if there is, 2 if the job can't be read (naming the
-line), and 3 if the output couldn't be written.
+line), and 3 if the output couldn't be written, or 141 if that's because a pipe was closed. If Python
+can't start, as when main.foreign is missing, it reads no job at all, and exits with 2.
 
 ## A job
 legacy/fieldbook.py has the older writer and reader. Lengths are meters to 3 places, and angles are
@@ -82,11 +83,12 @@ src/proofs/ has the longer reasons.
 **Output**
 - Unless writing fails, what's printed is the report or the JSON for the text that was read. The
   exit code is then 0 if there's nothing to recheck, and otherwise 1.
+- A run that reports bad input or lost output exits with 2 or 3.
 - The JSON has each feature, point, level, area and item to recheck in its place.
 
 ## What's only tested
 The proofs take these as given, so a mistake in one would leave them true:
-- Reading the input, parsing one line into a record, and parsing a code.
+- Reading the command line and the input, parsing one line into a record, and parsing a code.
 - The trigonometry that sets up the instrument and places a shot.
 - That the shoelace formula gives the area. It's checked against a count of grid points.
 - How far the old reader's area may be from ours, and the Python that calls that reader.
@@ -103,5 +105,6 @@ points really are.
 The proofs are about runs that finish. Indexes and sums that aren't proved safe are checked as the
 program runs, and a failed check ends it with 101.
 
-A job of a million points takes about 8 seconds and 400 MB. The search for crossings tries every pair
-of edges, so a single outline of 100,000 points takes 5 to 10 seconds.
+A job of a million points takes about a second and 300 MB, or 8 seconds if it's compared with the old
+reader. A `FIX` takes time for each point that it covers. The search for crossings tries every pair of
+edges, so a single outline of 100,000 points takes about 10 seconds, or 25 if it's very jagged.

@@ -7,7 +7,7 @@ pub data OldOutline { label: Text, numbers: List<Int>, area: F64? }
 pub data OldReading { points: List<OldPoint>, outlines: List<OldOutline> }
 
 pub port OldReader {
-  // It reads a million points in about five seconds.
+  // It reads a million points in about seven seconds.
   read_job(text: Str) readonly within 1m -> ok(OldReading) | failed(glue.LibraryError)
 }
 
