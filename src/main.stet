@@ -87,7 +87,7 @@ fn main() -> u8 {
   // A valid command line is always run, and a run that fails never looks like one that didn't.
   claim after cli.read returned _ { run called }
   claim every run(_) returned exit_code { result == exit_code }
-  claim if (run failed Failure) { result == 2 or result == 3 }
+  claim if run failed Failure(_) { result == 2 or result == 3 }
 
   options = cli.read<Options>("survey") catch e { return cli.report(e) }
   run(options) catch failure {
