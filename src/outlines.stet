@@ -7,8 +7,10 @@ import ./recheck
 
 pub data Outline { label: Label, points: List<Point> } where not points.is_empty()
 
+pub fn Outline.name(self) -> Text { name_of(@label, @points[0]) }
+
 // A label can be used again, so it takes the first point too to say which outline is meant.
-pub fn Outline.name(self) -> Text { "{@label.text()} from point {@points[0].number}" }
+fn name_of(label: Label, first: Point) -> Text { "{label.text()} from point {first.number}" }
 
 pub fn Outline.is_closed(self) -> Bool { @ends_with(:close) }
 
@@ -114,11 +116,20 @@ pub spec fn canceled_points(points: [Point]) -> [Point] {
     + runs(points).filter(run => was_canceled(run)).flat_map(run => run)
 }
 
-// Every code that counts is known, and every use of a label begins with its start code.
+// Every code that counts is known, and every use of a label begins with its start code and runs
+// past no deleted one.
 pub spec fn are_well_coded(points: [Point]) -> Bool {
   opaque
 
-  have_known_codes(points) and every run in runs(points) { was_started(run) }
+  have_known_codes(points)
+    and every run in runs(points) { was_started(run) }
+    and none_runs_past(points)
+}
+
+spec fn none_runs_past(points: [Point]) -> Bool {
+  every at in 0..points.size {
+    every first in 0..at { not runs_past(points, first, at) }
+  }
 }
 
 spec fn have_known_codes(points: [Point]) -> Bool {
@@ -127,6 +138,33 @@ spec fn have_known_codes(points: [Point]) -> Bool {
 
 spec fn was_started(run: [Point]) -> Bool {
   run.first() is some(first) and codes.parse(first.code) is :outline(_, :start)
+}
+
+// The use of a label that begins at `first` has points on both sides of the one at `at`, which
+// would have started that label again if it hadn't been deleted.
+spec fn runs_past(points: [Point], first: Int, at: Int) -> Bool {
+  opaque
+
+  0 <= first < at < points.size
+    and begins_a_run(points, first)
+    and label_of(points[first]) is some(label)
+    and is_deleted_start(points[at], label)
+    and any later in at + 1..points.size { are_joined(points, first, later) }
+}
+
+spec fn is_deleted_start(point: Point, label: Label) -> Bool {
+  point.is_deleted and codes.parse(point.code) == :outline(label, :start)
+}
+
+// Every deleted start that an outline runs past is listed, with that outline's name.
+pub spec fn lists_deleted_starts(items: [recheck.Item], points: [Point]) -> Bool {
+  every at in 0..points.size {
+    every first in 0..at {
+      if runs_past(points, first, at) and label_of(points[first]) is some(label) {
+        items.has(:deleted_start(name_of(label, points[first]), points[at].number))
+      }
+    }
+  }
 }
 
 pub fn assemble(points: [Point]) -> Assembly {

@@ -70,17 +70,20 @@ test "an outline with no start code is to be rechecked, even if it's then cancel
   expect messages(typed) == ["P1 from point 4 has no start code, so earlier points may be missing"]
 }
 
-table Typed   | text: Str {
-  wall_start  | "W1 ST"
-  wall        | "W1"
-  wall_close  | "W1 CL"
-  wall_cancel | "W1 X"
-  pit_start   | "P1 ST"
-  pit         | "P1"
-  pit_close   | "P1 CL"
-  pit_cancel  | "P1 X"
-  deleted     | "-W1 CL"
-  find        | "FIND"
+table Typed          | text: Str {
+  wall_start         | "W1 ST"
+  wall               | "W1"
+  wall_close         | "W1 CL"
+  wall_cancel        | "W1 X"
+  pit_start          | "P1 ST"
+  pit                | "P1"
+  pit_close          | "P1 CL"
+  pit_cancel         | "P1 X"
+  deleted_close      | "-W1 CL"
+  deleted_cancel     | "-W1 X"
+  deleted_wall_start | "-W1 ST"
+  deleted_pit_start  | "-P1 ST"
+  find               | "FIND"
 }
 
 // The model takes one label at a time, and cuts its points before a start and after an ending.
@@ -92,15 +95,37 @@ fn model_runs(points: [Point], label: Str) -> List<List<Point>> {
     if point.code.ends_with("CL") or point.code.ends_with("X") { runs.push([]) }
   }
 
-  runs.filter(run => run.last() is some(last) and not last.code.ends_with("X"))
+  runs.filter(run => not run.is_empty())
 }
 
 test "matches a model that takes one label at a time" (typed: List<Typed>) {
   points = points_coded(typed.map(code => "{code.text}"))
-  runs = (model_runs(points, "W1") + model_runs(points, "P1")).sorted_by(run => run[0].number)
+  runs = (model_runs(points, "W1") + model_runs(points, "P1"))
+    .filter(run => not run[run.size - 1].code.ends_with("X"))
+    .sorted_by(run => run[0].number)
   assembly = assemble(points)
   expect assembly.outlines.map(outline => copy outline.points) == runs
   expect assembly.alone == points.filter(point => point.code == "FIND")
   expect assembly.canceled
     == points.filter(point => point.code != "FIND" and not runs.any(run => run.has(point)))
+}
+
+test "just the deleted starts inside an outline are listed, last and in order" (
+  typed: List<Typed>,
+) {
+  // The numbers count down, so that they can't stand in for the order of the shots.
+  points = points_coded(typed.map(code => "{code.text}"))
+    .map(point => Point { ..point, number: typed.size - point.number })
+  var expected = List<recheck.Item>()
+  for start in points.filter(point => point.is_deleted and point.code.ends_with("ST")) {
+    label = start.code[..2]
+    for run in model_runs(points, label) {
+      if run[0].number > start.number > run[run.size - 1].number {
+        expected.push(:deleted_start("{label} from point {run[0].number}", start.number))
+      }
+    }
+  }
+
+  listed = assemble(points).to_recheck
+  expect listed == listed.filter(item => item is not :deleted_start(_, _)) + expected
 }

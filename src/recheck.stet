@@ -10,6 +10,7 @@ pub type Item =
   | unknown_code(number: Size, code: Text)
   | nothing_to_cancel(Label, number: Size)
   | no_start(outline: Text)
+  | deleted_start(outline: Text, number: Size)
   | no_area(outline: Text, Flaw)
   | old_reader(finding: Text)
 
@@ -27,6 +28,9 @@ pub fn Item.message(self) -> Text {
       "point {number} has the unknown code \"{code}\", so it stands alone"
     :nothing_to_cancel(label, number) => "point {number} cancels {label.text()}, which wasn't open"
     :no_start(outline) => "{outline} has no start code, so earlier points may be missing"
+    :deleted_start(outline, number) => {
+      "{outline} runs on past the deleted start at point {number}, so it may be two outlines"
+    }
     :no_area(outline, flaw) => "{outline} {flaw.text()}"
     :old_reader(finding) => "the old reader {finding}"
   }

@@ -46,6 +46,9 @@ pub fn Survey.new(job: Job) -> Survey {
   // A job with a slip in its codes always has something to recheck.
   claim if result.to_recheck.is_empty() { outlines.are_well_coded(job.points) }
 
+  // An outline never runs on past a deleted start of its own label without that being listed.
+  claim outlines.lists_deleted_starts(result.to_recheck, job.points)
+
   assembly = outlines.assemble(job.points)
   measured = assembly.outlines.map(outline => Feature(outline))
   prove measured.map(feature => feature.outline) == assembly.outlines
