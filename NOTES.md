@@ -10,9 +10,6 @@ SPEC.md is a short brief, so these were decided without the owner.
   it, so such a wall is reported as never closed.
 - **May the instrument stand on a surveyed point?** No, only on a control point. Otherwise a height
   correction to that point would have to move points that it doesn't cover.
-- **Should deleting a start code be rechecked?** It isn't. If an earlier outline with that label was
-  left open, the later points join it, and the two may get one area. That's right if the start was a
-  slip, but not if only its shot was bad. The alternative is to list each such join.
 - **How thin may an outline be?** Any width will do. Three shots along a straight 19 m wall that end
   with a close may get 0.001 m2, from rounding alone. The alternative is a least width.
 - **Do crews shoot the first corner again to close?** If so, a miss of a few millimeters may count as
@@ -28,6 +25,8 @@ SPEC.md is a short brief, so these were decided without the owner.
 4. Each point is placed from the setup and pole height in force when it was shot.
 5. Outlines that are open at once never take each other's points.
 6. On a clean job, any disagreement with the old reader is on the list to recheck.
+7. An outline never runs on past a deleted start of its own label without that being on the list to
+   recheck.
 
 ## Other rules
 - A line that can't be parsed or placed refuses the whole job, since later points may depend on it.
@@ -44,6 +43,7 @@ SPEC.md is a short brief, so these were decided without the owner.
 - Continuing or closing a label that isn't open starts an outline, which may have an area. It's to be
   rechecked, even if it's later canceled. Canceling a label that isn't open cancels only that point,
   and is to be rechecked.
+- Deleted starts are listed in the order that they were shot, just before the features with no area.
 - An area is on the plan, from corners rounded to millimeters, and is rounded to 0.001 m2. Touching
   counts as crossing, but shots in a row at exactly one place, or a close exactly on the start, are
   one corner. An outline whose corners are all in line has no area, but a thin one may get 0.000.

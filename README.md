@@ -27,7 +27,7 @@ decimal degrees to 4. Horizontal angles run clockwise, and a zenith angle of 90 
 | `POLE,height` | The pole's height from here on |
 | `PT,number,horizontal,zenith,distance,code` | A shot, with its slope distance |
 | `FIX,first,last,height` | The earlier shots numbered `first` to `last` really had this pole height. Later shots still go by `POLE` |
-| `DEL,number` | That shot is canceled, and its code does nothing |
+| `DEL,number` | That shot is canceled, and its code changes no outline |
 | `END` | Comes last |
 
 An outline's label is W (wall), P (pit) or T (trench edge) and a number. Any number may be open at once.
@@ -39,6 +39,12 @@ An outline's label is W (wall), P (pit) or T (trench edge) and a number. Any num
 | `P1 CL` | This is its last corner, which joins the first. Don't shoot the first again, since a near miss may cross it |
 | `P1 X` | Cancels the open outline, along with this point |
 | `FIND`, `LEVEL`, `SAMPLE` | The point stands alone. A note may follow |
+
+If a pit is left open and the next one's start is deleted, the two join, and may get one area. A job
+can't say whether the code was bad or only the shot, so every deleted start that was shot between the
+first and last points of an outline with its label is listed to recheck, even if it was just a slip
+or the outline ends canceled. A deleted close or cancel isn't listed, since that's how a crew reopens
+an outline, so two outlines that join in that way go unnoticed.
 
 A job is clean if it has one setup, one pole height, no corrections, no canceled points and nothing
 to recheck. The old reader can't be trusted with any other.
@@ -62,6 +68,8 @@ src/proofs/ has the longer reasons.
 - A deleted point is canceled, and any other point with no outline's code stands alone.
 - If a point that isn't deleted has an unknown code, or a use of a label doesn't begin with its start
   code, the list to recheck isn't empty.
+- Each deleted start that was shot between the first and last points of a use of its label is on the
+  list to recheck, with that outline's name, even if the outline ends canceled.
 
 **Areas**
 - A feature has an area if, and only if, its last point has the close code, its points aren't all in

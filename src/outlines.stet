@@ -1,5 +1,5 @@
 // Sorts a job's interleaved points into outlines, points that stand alone and canceled points.
-part proofs/outlines
+part proofs/outlines, proofs/deleted_starts
 
 import ./codes { Action, Label }
 import ./job { Point }
@@ -50,7 +50,7 @@ pub spec fn has_only_own_points(outline: Outline) -> Bool {
   }
 }
 
-// The label that a point was coded with. A deleted point's code does nothing.
+// The label that a point was coded with. A deleted point's code changes no outline.
 spec fn label_of(point: Point) -> Label? {
   if not point.is_deleted and codes.parse(point.code) is :outline(label, _) { label } else { none }
 }
@@ -179,6 +179,7 @@ pub fn assemble(points: [Point]) -> Assembly {
 
   // No slip in the codes goes unnoticed.
   claim result.to_recheck.is_empty() == are_well_coded(points)
+  claim lists_deleted_starts(result.to_recheck, points)
 
   var assembler = Assembler {}
   for at, point in points {
@@ -187,18 +188,31 @@ pub fn assemble(points: [Point]) -> Assembly {
     invariant assembler.assembly.alone == lone_points(points[..at])
     invariant assembler.assembly.canceled == points[..at].filter(each => each.is_deleted)
     invariant assembler.assembly.to_recheck.is_empty() == have_known_codes(points[..at])
+    invariant has_starts_so_far(assembler.deleted_starts, points, at)
 
     spec before = assembler
     assembler.add(point)
     proof runs_grow(before, assembler, points, at)
+    proof starts_grow(before, assembler, points, at)
   }
 
   proof runs_are_complete(assembler.assembly.outlines, assembler.open, points)
-  without_canceled_outlines(assembler.assembly)
+  passed = assembler.passed_starts()
+  proof passed_starts_are_complete(assembler, points, passed)
+  var assembly = without_canceled_outlines(assembler.assembly)
+  assembly.to_recheck.append(passed)
+  assembly
 }
 
+// A deleted start that was shot while its label was open, in the outline at `index`.
+data DeletedStart { number: Size, index: Size, points_before: Size }
+
 // `open` has the index of each outline that can still take points.
-type Assembler { assembly: Assembly = Assembly {}, open: Map<Label, Size> = Map() }
+type Assembler {
+  assembly: Assembly = Assembly {},
+  open: Map<Label, Size> = Map(),
+  deleted_starts: List<DeletedStart> = [],  // in the order that they were shot
+}
   claim every label, index in @open {
     index < @assembly.outlines.size and @assembly.outlines[index].label == label
   }
@@ -210,9 +224,18 @@ fn Assembler.add(edit self, point: Point) {
   }
 
   claim takes_step(old self, self, point)
+  claim notes_start(old self, self, point)
 
-  // A deleted point's code does nothing, so a start or a close can be deleted and shot again.
-  if point.is_deleted { return @assembly.canceled.push(point) }
+  // A deleted point's code changes no outline, so a start or a close can be deleted and shot again.
+  if point.is_deleted {
+    if codes.parse(point.code) is :outline(label, :start) and @open.get(label) is some(index) {
+      points_before = @assembly.outlines[index].points.size
+      @deleted_starts.push(DeletedStart { number: point.number, index, points_before })
+    }
+
+    return @assembly.canceled.push(point)
+  }
+
   match codes.parse(point.code) {
     :spot => @assembly.alone.push(point)
     :unknown => {
@@ -230,6 +253,21 @@ fn Assembler.add(edit self, point: Point) {
       if action is :close | :cancel { _ = @open.swap_remove(label) }
     }
   }
+}
+
+// An item for each deleted start whose outline has taken another point since.
+fn Assembler.passed_starts(self) -> List<recheck.Item> {
+  claim are_items_for(result, @deleted_starts, @assembly.outlines)
+
+  var items = List<recheck.Item>()
+  for start in @deleted_starts {
+    outline = @assembly.outlines[start.index]
+    if outline.points.size > start.points_before {
+      items.push(:deleted_start(outline.name(), start.number))
+    }
+  }
+
+  items
 }
 
 // Moves the points of canceled outlines to `canceled`, and notes codes that had no open outline.

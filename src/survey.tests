@@ -35,11 +35,27 @@ test "a valid job is accepted, and just its doubtful records are to be rechecked
   expect listed.count(item => item is :no_end_record) == if has_end { 0 } else { 1 }
 }
 
+// `due` is what's to be rechecked if the outline takes another point.
+data OpenOutline { name: Text, due: List<Text> = [] }
+
 test "just the doubtful codes and the flawed outlines are to be rechecked" (steps: Steps) {
   parsed = Job.parse(job_text(steps))
-  var open = Set<Text>(), expected = List<Text>()
-  for point in parsed.points.filter(point => not point.is_deleted) {
+  var open = Map<Text, OpenOutline>(), expected = List<Text>()
+  for point in parsed.points {
     label = if point.code.starts_with("p") { "P1" } else { point.code[..2] }
+    is_start = point.code.ends_with("ST")
+    if edit open.get(label) is some(outline) {
+      if point.is_deleted and is_start {
+        outline.due.push(
+          "{outline.name} runs on past the deleted start at point {point.number}, so it may be two "
+            + "outlines"
+        )
+      } else if not point.is_deleted and not is_start {
+        expected.append(replace(edit outline.due, []))
+      }
+    }
+
+    if point.is_deleted { continue }
     if point.code == "W1 C" {
       expected.push("point {point.number} has the unknown code \"W1 C\", so it stands alone")
     } else if point.code.ends_with("X") {
@@ -49,12 +65,12 @@ test "just the doubtful codes and the flawed outlines are to be rechecked" (step
 
       _ = open.swap_remove(label)
     } else if not point.code.starts_with("FIND") {
-      if not open.has(label) and not point.code.ends_with("ST") {
-        name = "{label} from point {point.number}"
+      name = "{label} from point {point.number}"
+      if not open.has(label) and not is_start {
         expected.push("{name} has no start code, so earlier points may be missing")
       }
 
-      open.add(label)
+      if is_start or not open.has(label) { open[label] = OpenOutline { name } }
       if point.code.upper_ascii().ends_with("CL") { _ = open.swap_remove(label) }
     }
   }

@@ -37,6 +37,8 @@ for records in [
     "PT,{n},0,90,4,W1\n",
     "PT,{n},0,90,4,W1 CL\n",
     "PT,{n},0,90,4,W1 X\n",
+    "PT,{n},0,90,4,W1\nPT,{before_next},0,90,4,W1 ST\nDEL,{before_next}\n",
+    "PT,{n},0,90,4,W{n} ST\nPT,{before_next},0,90,4,W{n} ST\nDEL,{before_next}\n",
     "PT,{n},0,90,4,slip\n",
 ]:
     seconds = cpu_seconds(records)
