@@ -70,6 +70,11 @@ test "an outline with no start code is to be rechecked, even if it's then cancel
   expect messages(typed) == ["P1 from point 4 has no start code, so earlier points may be missing"]
 }
 
+test "a slip after a deleted start doesn't carry the outline past it" {
+  expect messages("W1 ST,-W1 ST,W1 C")
+    == [`point 3 has the unknown code "W1 C", so it stands alone`]
+}
+
 table Typed          | text: Str {
   wall_start         | "W1 ST"
   wall               | "W1"

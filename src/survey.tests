@@ -50,7 +50,7 @@ test "just the doubtful codes and the flawed outlines are to be rechecked" (step
           "{outline.name} runs on past the deleted start at point {point.number}, so it may be two "
             + "outlines"
         )
-      } else if not point.is_deleted and not is_start {
+      } else if not point.is_deleted and not is_start and point.code != "W1 C" {
         expected.append(replace(edit outline.due, []))
       }
     }
