@@ -53,6 +53,15 @@ pub spec fn are_points_of(found: [Record], points: [Point]) -> Bool {
     and every index, point in points { is_as_recorded(point, found, shot_indexes(found)[index]) }
 }
 
+// Every shot with a distance of 0 is either deleted by a later record or listed.
+spec fn lists_zero_distances(items: [recheck.Item], found: [Record]) -> Bool {
+  every at, record in found {
+    if record is :shot(shot) and shot.distance == 0 {
+      found[at + 1..].has(:deletion(shot.number)) or items.has(:zero_distance(shot.number))
+    }
+  }
+}
+
 spec fn shot_indexes(found: [Record]) -> [Int] {
   range_list(0, found.size).filter(at => found.get(at) is some(:shot(_)))
 }
@@ -110,6 +119,7 @@ pub fn Job.parse(text: Str) -> Job {
 
   claim if succeeds { are_points_of(result.records, result.points) }
   claim if succeeds { result.name is not none }
+  claim if succeeds { lists_zero_distances(result.to_recheck, result.records) }
 
   var job = Job {}
   lines = text.trim_prefix("\u{feff}").lines()

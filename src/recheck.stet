@@ -7,6 +7,7 @@ pub type Item =
   | doubtful_correction(line: Int, HeightCorrection)
   | nothing_to_delete(line: Int, number: Size)
   | no_end_record
+  | zero_distance(number: Size)
   | unknown_code(number: Size, code: Text)
   | nothing_to_cancel(Label, number: Size)
   | no_start(outline: Text)
@@ -24,6 +25,7 @@ pub fn Item.message(self) -> Text {
       "line {line}: point {number} wasn't deleted, since it hadn't been shot"
     }
     :no_end_record => "there's no END record, so the file may have been cut short"
+    :zero_distance(number) => "point {number} has a distance of 0, so it may have had no reading"
     :unknown_code(number, code) =>
       "point {number} has the unknown code \"{code}\", so it stands alone"
     :nothing_to_cancel(label, number) => "point {number} cancels {label.text()}, which wasn't open"

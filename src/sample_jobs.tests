@@ -16,6 +16,7 @@ pub table Typed | text: Str {
 
 pub type Step =
   | shot(direction: Small, Typed)
+  | no_reading(Typed)
   | triangle(direction: Small)
   | pole(Small)
   | move(is_at_a: Bool)
@@ -35,6 +36,10 @@ pub fn job_text(steps: [Step], has_end: Bool = true) -> Text {
   for step in steps {
     match step {
       :shot(direction, typed) => add_shot(edit text, edit count, direction, typed.text)
+      :no_reading(typed) => {
+        count += 1
+        text.add("PT,{count},0,0,0.000,{typed.text}\n")
+      }
       :triangle(direction) => for corner, code in ["T2 ST", "T2", "T2 CL"] {
         add_shot(edit text, edit count, direction + corner, code)
       }

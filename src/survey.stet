@@ -43,6 +43,9 @@ pub fn Survey.new(job: Job) -> Survey {
     }
   }
 
+  // So is all that was found in reading the job, such as a shot with a distance of 0.
+  claim every item in job.to_recheck { result.to_recheck.has(item) }
+
   // A job with a slip in its codes always has something to recheck.
   claim if result.to_recheck.is_empty() { outlines.are_well_coded(job.points) }
 

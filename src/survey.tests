@@ -1,11 +1,17 @@
 import ./sample_jobs { Step, Steps, job_text }
 
+table shots_in(step: Step) -> Int {
+  :triangle(_)                  => 3
+  :shot(_, _) or :no_reading(_) => 1
+  else                          => 0
+}
+
 // The line numbers of the corrections and deletions that name a point which hasn't been shot, or a
 // backward range.
 fn doubtful_lines(steps: [Step]) -> List<Int> {
   var found = List<Int>(), shot_count = 0, line = 5
   for step in steps {
-    new_shots = if step is :triangle(_) { 3 } else if step is :shot(_, _) { 1 } else { 0 }
+    new_shots = shots_in(step)
     shot_count += new_shots
     line += max(new_shots, 1)
     is_doubtful = match step {
@@ -33,6 +39,33 @@ test "a valid job is accepted, and just its doubtful records are to be rechecked
 
   expect lines == doubtful_lines(steps)
   expect listed.count(item => item is :no_end_record) == if has_end { 0 } else { 1 }
+}
+
+test "just the shots with no reading that aren't deleted are listed, in order" (
+  steps: Steps,
+  has_end: Bool,
+) {
+  var expected = List<recheck.Item>(), shot_count = 0
+  for at, step in steps {
+    shot_count += shots_in(step)
+    is_deleted = steps[at + 1..].any(later => later is :deletion(number) and number == shot_count)
+    if step is :no_reading(_) and not is_deleted { expected.push(:zero_distance(shot_count)) }
+  }
+
+  listed = Survey(Job.parse(job_text(steps, has_end))).to_recheck
+  expect listed.filter(item => item is :zero_distance(_)) == expected
+  expect listed.map(item => place_on_list(item)).is_sorted()
+}
+
+table place_on_list(item: recheck.Item) -> Int {
+  :doubtful_correction(_, _) or :nothing_to_delete(_, _) => 1
+  :no_end_record                                         => 2
+  :zero_distance(_)                                      => 3
+  :unknown_code(_, _)                                    => 4
+  :nothing_to_cancel(_, _) or :no_start(_)               => 5
+  :deleted_start(_, _)                                   => 6
+  :no_area(_, _)                                         => 7
+  :old_reader(_)                                         => 8
 }
 
 // `due` is what's to be rechecked if the outline takes another point.
