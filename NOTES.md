@@ -14,8 +14,6 @@ SPEC.md is a short brief, so these were decided without the owner.
   with a close may get 0.001 m2, from rounding alone. The alternative is a least width.
 - **Do crews shoot the first corner again to close?** If so, a miss of a few millimeters may count as
   a crossing, and lose the area. The alternative is a distance within which two shots are one corner.
-- **Does the instrument write a distance of 0 when it gets no reading?** Such a shot is placed at the
-  instrument, and isn't listed to recheck.
 - **Is the pole ever held upside down,** as under an arch? A negative pole height refuses the job.
 
 ## Rules that must always hold
@@ -27,6 +25,7 @@ SPEC.md is a short brief, so these were decided without the owner.
 6. On a clean job, any disagreement with the old reader is on the list to recheck.
 7. An outline never runs on past a deleted start of its own label without that being on the list to
    recheck.
+8. Every shot with a distance of 0 is either deleted or on the list to recheck.
 
 ## Other rules
 - A line that can't be parsed or placed refuses the whole job, since later points may depend on it.
@@ -37,6 +36,8 @@ SPEC.md is a short brief, so these were decided without the owner.
 - Where height corrections overlap, the later one wins. One whose ends aren't both earlier points, in
   order, still corrects the earlier points in its range, and is to be rechecked.
 - A missing `END`, and a `DEL` of a point that hasn't been shot, are to be rechecked.
+- Shots with a distance of 0 are listed in the order shot, after a missing `END` and before the
+  unknown codes.
 - Codes may be in either case, and W01 is W1. A point has one code, so a shared corner is shot twice.
 - A point with an unknown or empty code stands alone, and is to be rechecked.
 - A label can be used again. Starting one that's still open leaves the earlier outline never closed.

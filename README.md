@@ -30,6 +30,9 @@ decimal degrees to 4. Horizontal angles run clockwise, and a zenith angle of 90 
 | `DEL,number` | That shot is canceled, and its code changes no outline |
 | `END` | Comes last |
 
+The instrument writes a distance of 0 when it gets no reading. Such a shot is placed at the instrument
+and joined like any other, but it's listed to recheck, whatever its code, unless a `DEL` deletes it.
+
 An outline's label is W (wall), P (pit) or T (trench edge) and a number. Any number may be open at once.
 
 | Code | Meaning |
@@ -59,6 +62,7 @@ src/proofs/ has the longer reasons.
 - Its level is the prism's, less the pole height of the last later `FIX` that covers it, or else of
   the latest `POLE` before it. So a correction changes only the levels of the points that it covers.
 - A point is deleted just if a later `DEL` names it.
+- Every shot with a distance of 0 is either deleted or on the list to recheck.
 
 **Joining**
 - Every point is in one feature, stands alone or is listed as canceled. None is lost, listed twice

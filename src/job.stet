@@ -8,7 +8,14 @@ import ./records { BadRecord, Control, HeightCorrection, Record, Setup, Shot }
 import ./units { Length, Meters }
 
 // The pole's height is kept apart from the prism's place, so that it can be corrected later.
-pub data Point { number: Size, code: Text, prism: Prism, pole: Length, is_deleted: Bool = false }
+pub data Point {
+  number: Size,
+  code: Text,
+  prism: Prism,
+  pole: Length,
+  has_zero_distance: Bool = false,  // which is what the instrument writes if it gets no reading
+  is_deleted: Bool = false,
+}
 
 // The level of the ground at the foot of the pole.
 pub fn Point.level(self) -> Meters { @prism.level - @pole }
@@ -55,6 +62,8 @@ pub spec fn are_points_of(found: [Record], points: [Point]) -> Bool {
 
 // Every shot with a distance of 0 is either deleted by a later record or listed.
 spec fn lists_zero_distances(items: [recheck.Item], found: [Record]) -> Bool {
+  opaque
+
   every at, record in found {
     if record is :shot(shot) and shot.distance == 0 {
       found[at + 1..].has(:deletion(shot.number)) or items.has(:zero_distance(shot.number))
@@ -75,6 +84,7 @@ spec fn is_as_recorded(point: Point, found: [Record], at: Int) -> Bool {
   (earlier, later) = (found[..at], found[at + 1..])
   point.number == shot.number
     and point.code == shot.code
+    and point.has_zero_distance == (shot.distance == 0)
     and latest_instrument(earlier) is some(standing)
     and standing.locate(shot) == point.prism
     and (latest_correction(later, shot.number) else latest_pole(earlier)) is some(pole)
@@ -139,7 +149,21 @@ pub fn Job.parse(text: Str) -> Job {
 
   if job.name is none { fail BadLine { number: 1, reason: "there are no records" } }
   if not job.has_ended { job.to_recheck.push(:no_end_record) }
+
+  // Only now is it known which shots are deleted.
+  job.to_recheck.append(zero_distances(job.points))
+  proof zero_distances_are_listed(job.to_recheck, job.records, job.points)
   job
+}
+
+fn zero_distances(points: [Point]) -> List<recheck.Item> {
+  claim every point in points {
+    if point.has_zero_distance and not point.is_deleted { result.has(:zero_distance(point.number)) }
+  }
+
+  points
+    .filter(point => point.has_zero_distance and not point.is_deleted)
+    .map(point => recheck.Item.zero_distance(point.number))
 }
 
 fn Job.add(edit self, record: Record, line: Int) {
@@ -211,6 +235,7 @@ fn Job.add(edit self, record: Record, line: Int) {
 spec fn is_placed(point: Point, shot: Shot, job: Job) -> Bool {
   point.number == shot.number
     and point.code == shot.code
+    and point.has_zero_distance == (shot.distance == 0)
     and not point.is_deleted
     and job.pole == point.pole
     and job.instrument is some(setup)
@@ -250,7 +275,8 @@ fn Job.add_shot(edit self, shot: Shot) {
   // A correction couldn't tell two points with one number apart.
   if @indexes.has(shot.number) { fail bad_shot(shot, "was already shot") }
   _ = @indexes.put(shot.number, @points.size)
-  @points.push(Point { number: shot.number, code: shot.code, prism, pole })
+  has_zero_distance = shot.distance == 0
+  @points.push(Point { number: shot.number, code: shot.code, prism, pole, has_zero_distance })
 }
 
 fn bad_shot(shot: Shot, problem: Str) -> BadRecord {

@@ -40,6 +40,8 @@ for records in [
     "PT,{n},0,90,4,W1\nPT,{before_next},0,90,4,W1 ST\nDEL,{before_next}\n",
     "PT,{n},0,90,4,W{n} ST\nPT,{before_next},0,90,4,W{n} ST\nDEL,{before_next}\n",
     "PT,{n},0,90,4,slip\n",
+    "PT,{n},0,90,0,FIND\n",
+    "PT,{n},0,90,0,FIND\nDEL,{n}\n",
 ]:
     seconds = cpu_seconds(records)
     assert seconds < limit, f"{records!r} took {seconds:.1f} s, and the limit is {limit:.1f} s"

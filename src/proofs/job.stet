@@ -50,3 +50,20 @@ proof fn one_more_record(before: Job, after: Job, record: Record) {
     prove is_as_recorded(after.points[before.points.size], after.records, count)
   }
 }
+
+proof fn zero_distances_are_listed(items: [recheck.Item], found: [Record], points: [Point]) {
+  require are_points_of(found, points)
+  require every point in points {
+    if point.has_zero_distance and not point.is_deleted { items.has(:zero_distance(point.number)) }
+  }
+
+  claim lists_zero_distances(items, found)
+
+  prove every at, record in found {
+    if record is :shot(_) {
+      any point in points { is_as_recorded(point, found, at) }
+    }
+  } by {
+    prove shot_indexes(found).has(at)
+  }
+}
