@@ -338,3 +338,81 @@ test "each kind of item has its place on the list to recheck" with scenarios {
     """
   expect_report(input, expected, exit_code: 1)
 }
+
+test "a job that's shot with an upturned pole can be clean" with scenarios {
+  input = """
+    JOB,Arch
+    CTL,A,100.000,200.000,50.000
+    CTL,B,100.000,250.000,50.000
+    STN,A,1.500,B,0.0000
+    POLE,-1.800
+    PT,1,33.6901,90.0000,3.606,LEVEL arch
+    END
+    """
+  expected = """
+    Job: Arch
+    Old reader: agrees
+
+    Recheck before backfilling: 0
+
+    Features: 0
+
+    Standing alone: 1
+        point         east        north     level  code
+            1      102.000      203.000    53.300  LEVEL arch
+
+    Canceled: 0
+    """
+  expect_report(input, expected, exit_code: 0)
+}
+
+test "a correction to an upturned pole changes only the level that it covers" with scenarios {
+  input = """
+    JOB,Arch corrected
+    CTL,A,100.000,200.000,50.000
+    CTL,B,100.000,250.000,50.000
+    STN,A,1.500,B,0.0000
+    POLE,1.800
+    PT,1,33.6901,90.0000,3.606,LEVEL floor
+    PT,2,26.5651,90.0000,4.472,LEVEL arch
+    FIX,2,2,-1.300
+    PT,3,21.8014,90.0000,5.385,LEVEL floor
+    END
+    """
+  expected = """
+    Job: Arch corrected
+    Old reader: not compared, since a height was corrected
+
+    Recheck before backfilling: 0
+
+    Features: 0
+
+    Standing alone: 3
+        point         east        north     level  code
+            1      102.000      203.000    49.700  LEVEL floor
+            2      102.000      204.000    52.800  LEVEL arch
+            3      102.000      205.000    49.700  LEVEL floor
+
+    Canceled: 0
+    """
+  expect_report(input, expected, exit_code: 0)
+}
+
+test "a negative instrument height refuses the job" with scenarios {
+  input = """
+    JOB,Sunken instrument
+    CTL,A,100.000,200.000,50.000
+    CTL,B,100.000,250.000,50.000
+    STN,A,-1.500,B,0.0000
+    POLE,1.800
+    PT,1,33.6901,90.0000,3.606,LEVEL
+    END
+    """
+  with_tool(() => {
+    expect run_command("", input: "{input}\n") == CommandResult {
+      exit_code: 2,
+      stderr: "survey: line 4: expected a length from 0 to 40000000 m, to at most 3 places, but "
+        + "found \"-1.500\"\n",
+    }
+  })
+}
