@@ -68,6 +68,20 @@ test "a height correction covers both ends of its range, and no other point" {
   expect messages(records) == []
 }
 
+// This doesn't use the program's own type, whose limits are what's being tested.
+type EitherSign = Meters where -40_000_000 <= it <= 40_000_000
+
+test "a level is the prism's less the pole height, of either sign" (
+  entered: EitherSign,
+  corrected: EitherSign,
+) {
+  prism: Meters = 51.5
+  records = "POLE,{entered}\n" + shots([1, 2]) + "FIX,2,2,{corrected}\n" + shots([3]) + "END"
+  expect places(records)
+    == [entered, corrected, entered][..].map(pole => "100.000 204.000 {prism - pole}")
+  expect messages(records) == []
+}
+
 test "a height correction goes by number, across moves and changes of pole" {
   records = shots([1, 900]) + "STN,B,1.5,A,0\nPOLE,3\n" + shots([2]) + "FIX,1,2,2"
   expect levels(records) == "49.500 49.700 50.500"

@@ -29,6 +29,12 @@ test "two records that ran together are refused" {
   expect parse("JOB,Mill Lane CTL,A,1,2,3") fails BadRecord { .. }
 }
 
+test "a pole height may be as far below zero as above it, and no further" {
+  expect parse("POLE,{each("-", "")}40000000") is :pole(_)
+  expect parse("FIX,1,2,{each("-", "")}40000000") is :correction(_)
+  expect parse("{each("POLE", "FIX,1,2")},{each("-", "")}40000000.001") fails BadRecord { .. }
+}
+
 test "a number that's damaged or out of range is refused" {
   bad_length = each("", "-0.001", "1.8005", "40000000.001", "nan", "1.8m")
   expect parse("POLE,{bad_length}") fails BadRecord { .. }

@@ -43,9 +43,11 @@ pub fn job_text(steps: [Step], has_end: Bool = true) -> Text {
       :triangle(direction) => for corner, code in ["T2 ST", "T2", "T2 CL"] {
         add_shot(edit text, edit count, direction + corner, code)
       }
-      :pole(height) => text.add("POLE,1.{height}\n")
+      :pole(height) => text.add("POLE,{sign(height)}1.{height}\n")
       :move(is_at_a) => text.add(if is_at_a { "STN,A,1.5,B,0\n" } else { "STN,B,1.6,A,90\n" })
-      :correction(first, last, height) => text.add("FIX,{first},{last},2.{height}\n")
+      :correction(first, last, height) => {
+        text.add("FIX,{first},{last},{sign(height)}2.{height}\n")
+      }
       :deletion(number) => text.add("DEL,{number}\n")
       :blank => text.add(" \r\n")
     }
@@ -57,6 +59,11 @@ pub fn job_text(steps: [Step], has_end: Bool = true) -> Text {
 // Keeps only the steps that leave a job clean.
 pub fn clean_job_text(steps: [Step]) -> Text {
   job_text(steps.filter(step => step is :triangle(_) | :shot(_, :find) | :blank))
+}
+
+// Half of the poles are upside down.
+fn sign(height: Small) -> Str {
+  if height % 2 == 0 { "" } else { "-" }
 }
 
 fn add_shot(edit text: Text, edit count: Int, direction: Int, code: Str) {

@@ -51,8 +51,11 @@ class Crew:
         return 90 - math.degrees(math.atan2(place[1] - self.eye[1], place[0] - self.eye[0]))
 
     def change_pole(self):
-        self.pole = self.rng.randint(100, 3000) / 1000
+        self.pole = self.either_way_up(self.rng.randint(100, 3000) / 1000)
         self.job.pole(self.pole)
+
+    def either_way_up(self, height):
+        return self.rng.choice([height, -height])
 
     def sometimes(self):
         return not self.is_careful and self.rng.random() < 0.03
@@ -65,7 +68,7 @@ class Crew:
         if self.sometimes():
             self.canceled.append(self.record(east + 5, north, code, self.pole))
             self.job.delete(self.canceled[-1])
-        real_pole = 4.5 if self.sometimes() else self.pole
+        real_pole = self.either_way_up(4.5) if self.sometimes() else self.pole
         number = self.record(east, north, code, real_pole)
         if real_pole != self.pole:
             self.job.correct_pole(number, number, real_pole)
