@@ -14,11 +14,10 @@ SPEC.md is a short brief, so these were decided without the owner.
   with a close may get 0.001 m2, from rounding alone. The alternative is a least width.
 - **Do crews shoot the first corner again to close?** If so, a miss of a few millimeters may count as
   a crossing, and lose the area. The alternative is a distance within which two shots are one corner.
-- **Is the pole ever held upside down,** as under an arch? A negative pole height refuses the job.
 
 ## Rules that must always hold
 1. No point is lost or counted twice: each is in one feature, stands alone or is listed as canceled.
-2. A height correction changes the level of the points that it covers, and nothing else.
+2. A height correction, of either sign, changes only the levels of the points that it covers.
 3. An outline that crosses itself or was never closed gets no area, and is on the list to recheck.
 4. Each point is placed from the setup and pole height in force when it was shot.
 5. Outlines that are open at once never take each other's points.
@@ -31,7 +30,8 @@ SPEC.md is a short brief, so these were decided without the owner.
 - A line that can't be parsed or placed refuses the whole job, since later points may depend on it.
   So does a point number that's used twice, or a control point that's given two sets of coordinates.
 - No field may hold a comma, so that two records that have run together are refused.
-- A job is UTF-8. Coordinates and lengths are within 40,000 km of zero.
+- A job is UTF-8. Coordinates, lengths and pole heights are within 40,000 km of zero. A negative
+  instrument height or distance refuses the job.
 - The pole height carries over when the instrument moves.
 - Where height corrections overlap, the later one wins. One whose ends aren't both earlier points, in
   order, still corrects the earlier points in its range, and is to be rechecked.

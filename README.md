@@ -24,7 +24,7 @@ decimal degrees to 4. Horizontal angles run clockwise, and a zenith angle of 90 
 | `JOB,name` | Comes first |
 | `CTL,name,east,north,level` | A control point |
 | `STN,control,height,backsight,reading` | The instrument is now `height` above one control point, and reads `reading` toward another |
-| `POLE,height` | The pole's height from here on |
+| `POLE,height` | The pole's height from here on. Here and in `FIX`, it's negative if the pole is upside down |
 | `PT,number,horizontal,zenith,distance,code` | A shot, with its slope distance |
 | `FIX,first,last,height` | The earlier shots numbered `first` to `last` really had this pole height. Later shots still go by `POLE` |
 | `DEL,number` | That shot is canceled, and its code changes no outline |
@@ -60,7 +60,8 @@ src/proofs/ has the longer reasons.
 - No line that isn't blank is skipped, and there's one point for each shot, in order.
 - Each point is placed from the latest `STN` before its shot, and from nothing after it.
 - Its level is the prism's, less the pole height of the last later `FIX` that covers it, or else of
-  the latest `POLE` before it. So a correction changes only the levels of the points that it covers.
+  the latest `POLE` before it. So a correction, of either sign, changes only the levels of the points
+  that it covers.
 - A point is deleted just if a later `DEL` names it.
 - Every shot with a distance of 0 is either deleted or on the list to recheck.
 

@@ -5,19 +5,19 @@ import sorted { SortedMap }
 import ./instrument { Instrument, Prism }
 import ./recheck
 import ./records { BadRecord, Control, HeightCorrection, Record, Setup, Shot }
-import ./units { Length, Meters }
+import ./units { Meters, PoleHeight }
 
 // The pole's height is kept apart from the prism's place, so that it can be corrected later.
 pub data Point {
   number: Size,
   code: Text,
   prism: Prism,
-  pole: Length,
+  pole: PoleHeight,
   has_zero_distance: Bool = false,  // which is what the instrument writes if it gets no reading
   is_deleted: Bool = false,
 }
 
-// The level of the ground at the foot of the pole.
+// The level of what the pole's foot touches, which is above the prism if the pole is upside down.
 pub fn Point.level(self) -> Meters { @prism.level - @pole }
 
 pub type Job {
@@ -25,18 +25,18 @@ pub type Job {
   pub readonly points: List<Point> = [],  // in the order that they were shot
   pub readonly to_recheck: List<recheck.Item> = [],
   pub readonly setups: Set<Setup> = Set(),
-  pub readonly pole_heights: Set<Length> = Set(),
+  pub readonly pole_heights: Set<PoleHeight> = Set(),
   pub readonly has_height_corrections: Bool = false,
   pub readonly records: ProofOnly<List<Record>> = proof_only([]),  // all that have been read
   has_ended: Bool = false,
   indexes: SortedMap<Int, Size> = SortedMap.new(),  // where each number is in `points`
   controls: Map<Text, Control> = Map(),
   instrument: Instrument? = none,
-  pole: Length? = none,
+  pole: PoleHeight? = none,
 }
   // What decides whether a job is clean is true of its records.
   claim every setup: Setup { @setups.has(setup) == @records.has(:setup(setup)) }
-  claim every height: Length { @pole_heights.has(height) == @records.has(:pole(height)) }
+  claim every height: PoleHeight { @pole_heights.has(height) == @records.has(:pole(height)) }
   claim @has_height_corrections == @records.any(record => record is :correction(_))
   // `indexes` has every point, and nothing else.
   claim @indexes.is_valid()
@@ -92,14 +92,14 @@ spec fn is_as_recorded(point: Point, found: [Record], at: Int) -> Bool {
     and point.is_deleted == later.has(:deletion(shot.number))
 }
 
-spec fn latest_pole(found: [Record]) -> Length? {
+spec fn latest_pole(found: [Record]) -> PoleHeight? {
   match try found.last() {
     :pole(height) => height
     else => latest_pole(found[..found.size - 1])
   }
 }
 
-spec fn latest_correction(found: [Record], number: Int) -> Length? {
+spec fn latest_correction(found: [Record], number: Int) -> PoleHeight? {
   match try found.last() {
     :correction(correction) if correction.first <= number <= correction.last => correction.pole
     else => latest_correction(found[..found.size - 1], number)

@@ -1,16 +1,16 @@
 // Parses one line of a job, in the format that legacy/fieldbook.py writes.
-import ./units { Angle, Coordinate, Degrees, Length, Meters, Position }
+import ./units { Angle, Coordinate, Degrees, Length, Meters, PoleHeight, Position }
 
 pub data Control { position: Position, level: Coordinate }
 pub data Setup { control: Text, height: Length, backsight: Text, reading: Angle }
 pub data Shot { number: Size, horizontal: Angle, zenith: Angle, distance: Length, code: Text }
-pub data HeightCorrection { first: Size, last: Size, pole: Length }
+pub data HeightCorrection { first: Size, last: Size, pole: PoleHeight }
 
 pub type Record =
   | job(name: Text)
   | control(name: Text, Control)
   | setup(Setup)
-  | pole(Length)
+  | pole(PoleHeight)
   | shot(Shot)
   | correction(HeightCorrection)
   | deletion(number: Size)
@@ -32,7 +32,7 @@ pub fn parse(line: Str) -> Record {
     ["STN", control, height, backsight, reading] => {
       :setup(Setup { control, height: length(height), backsight, reading: angle(reading) })
     }
-    ["POLE", height] => :pole(length(height))
+    ["POLE", height] => :pole(pole_height(height))
     ["PT", number, horizontal, zenith, distance, code] => :shot(Shot {
       number: point_number(number),
       horizontal: angle(horizontal),
@@ -43,7 +43,7 @@ pub fn parse(line: Str) -> Record {
     ["FIX", first, last, height] => :correction(HeightCorrection {
       first: point_number(first),
       last: point_number(last),
-      pole: length(height),
+      pole: pole_height(height),
     })
     ["DEL", number] => :deletion(point_number(number))
     ["END"] => :end
@@ -75,6 +75,11 @@ fn coordinate(field: Str) -> Coordinate {
 fn length(field: Str) -> Length {
   if Meters.read(field) is some(meters) and Length.of(meters) is some(value) { return value }
   fail expected("a length from 0 to 40000000 m, to at most 3 places", field)
+}
+
+fn pole_height(field: Str) -> PoleHeight {
+  if Meters.read(field) is some(meters) and PoleHeight.of(meters) is some(value) { return value }
+  fail expected("a pole height within 40000000 m of zero, to at most 3 places", field)
 }
 
 fn angle(field: Str) -> Angle {

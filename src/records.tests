@@ -36,8 +36,11 @@ test "a pole height may be as far below zero as above it, and no further" {
 }
 
 test "a number that's damaged or out of range is refused" {
-  bad_length = each("", "-0.001", "1.8005", "40000000.001", "nan", "1.8m")
-  expect parse("POLE,{bad_length}") fails BadRecord { .. }
+  bad_length = each("", "-", "--1", "1.8005", "-1.8005", "40000000.001", "nan", "1.8m")
+  expect parse("{each("POLE", "FIX,1,2")},{bad_length}") fails BadRecord { .. }
+  expect parse("STN,A,{bad_length},B,0") fails BadRecord { .. }
+  expect parse("STN,A,-0.001,B,0") fails BadRecord { .. }
+  expect parse("PT,1,0,90,-0.001,FIND") fails BadRecord { .. }
   expect parse("STN,A,1,B,360.0001") fails BadRecord { .. }
   expect parse("CTL,A,-40000000.001,0,0") fails BadRecord { .. }
   expect parse("DEL,-1") fails BadRecord { .. }

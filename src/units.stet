@@ -10,6 +10,9 @@ pub type Coordinate = Meters where -40_000_000 <= it <= 40_000_000
 pub type Length = Meters where 0 <= it <= 40_000_000
 pub type Angle = Degrees where 0 <= it <= 360
 
+// It's negative if the pole is held upside down, as under an arch.
+pub type PoleHeight = Meters where -40_000_000 <= it <= 40_000_000
+
 // A place on the site's plan.
 pub data Position { east: Coordinate, north: Coordinate }
 
