@@ -1,19 +1,7 @@
 # Notes
 
 ## Open questions
-SPEC.md is a short brief, so these were decided without the owner.
-- **What is the firm's record format?** None was given. legacy/fieldbook.py defines one, of
-  total-station shots from known control points.
-- **What is a clean job?** Here it is one that the old reader can get right: one setup, one pole
-  height, nothing corrected or canceled, and nothing to recheck.
-- **May a wall be surveyed as a line?** The brief has no code that ends an outline without closing
-  it, so such a wall is reported as never closed.
-- **May the instrument stand on a surveyed point?** No, only on a control point. Otherwise a height
-  correction to that point would have to move points that it doesn't cover.
-- **How thin may an outline be?** Any width will do. Three shots along a straight 19 m wall that end
-  with a close may get 0.001 m2, from rounding alone. The alternative is a least width.
-- **Do crews shoot the first corner again to close?** If so, a miss of a few millimeters may count as
-  a crossing, and lose the area. The alternative is a distance within which two shots are one corner.
+None.
 
 ## Rules that must always hold
 1. No point is lost or counted twice: each is in one feature, stands alone or is listed as canceled.
@@ -27,11 +15,13 @@ SPEC.md is a short brief, so these were decided without the owner.
 8. Every shot with a distance of 0 is either deleted or on the list to recheck.
 
 ## Other rules
+- The record format is the one that legacy/fieldbook.py defines.
 - A line that can't be parsed or placed refuses the whole job, since later points may depend on it.
   So does a point number that's used twice, or a control point that's given two sets of coordinates.
 - No field may hold a comma, so that two records that have run together are refused.
 - A job is UTF-8. Coordinates, lengths and pole heights are within 40,000 km of zero. A negative
   instrument height or distance refuses the job.
+- The instrument stands only on a control point, never on a surveyed one.
 - The pole height carries over when the instrument moves.
 - Where height corrections overlap, the later one wins. One whose ends aren't both earlier points, in
   order, still corrects the earlier points in its range, and is to be rechecked.
@@ -44,10 +34,14 @@ SPEC.md is a short brief, so these were decided without the owner.
 - Continuing or closing a label that isn't open starts an outline, which may have an area. It's to be
   rechecked, even if it's later canceled. Canceling a label that isn't open cancels only that point,
   and is to be rechecked.
+- No code ends an outline without closing it, so a wall that's shot as a line is listed as never
+  closed.
 - Deleted starts are listed in the order that they were shot, just before the features with no area.
-- An area is on the plan, from corners rounded to millimeters, and is rounded to 0.001 m2. Touching
-  counts as crossing, but shots in a row at exactly one place, or a close exactly on the start, are
-  one corner. An outline whose corners are all in line has no area, but a thin one may get 0.000.
+- An area is on the plan, from corners rounded to millimeters, and is rounded to 0.001 m2. An outline
+  whose corners are all in line has no area. Any other may be of any width, so a thin one may get
+  0.000.
+- Touching counts as crossing. Only shots in a row at exactly one place, or a close exactly on the
+  start, are one corner, so a miss of a few millimeters may count as a crossing.
 - The old reader agrees if it has the same outlines, each coordinate within 1 mm, and each area within
   what such a shift could cause. If it fails, crashes or takes more than a minute, the report is
   still printed, and lists that to recheck.

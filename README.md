@@ -47,7 +47,7 @@ If a pit is left open and the next one's start is deleted, the two join, and may
 can't say whether the code was bad or only the shot, so every deleted start that was shot between the
 first and last points of an outline with its label is listed to recheck, even if it was just a slip
 or the outline ends canceled. A deleted close or cancel isn't listed, since that's how a crew reopens
-an outline, so two outlines that join in that way go unnoticed.
+an outline.
 
 A job is clean if it has one setup, one pole height, no corrections, no canceled points and nothing
 to recheck. The old reader can't be trusted with any other.
@@ -110,10 +110,10 @@ The proofs take these as given, so a mistake in one would leave them true:
 - The wording of labels and messages, and all of the text report.
 
 No proof says which jobs are refused, or that a valid one is accepted. Nor does one cover the rest of
-the list to recheck: doubtful corrections and deletions, a missing `END`, and which item each doubtful
-code gets. The tests try these on examples and on generated jobs. test/site_test.py also surveys
-made-up sites of up to 100,000 points with the old writer, and checks the results against where the
-points really are.
+the list to recheck: its order, doubtful corrections and deletions, a missing `END`, which item each
+doubtful code gets, and that no other point is listed as a deleted start or for a distance of 0. The
+tests try these on examples and on generated jobs. test/site_test.py also surveys made-up sites of up
+to 100,000 points with the old writer, and checks the results against where the points really are.
 
 The proofs are about runs that finish. Indexes and sums that aren't proved safe are checked as the
 program runs, and a failed check ends it with 101.
