@@ -188,6 +188,8 @@ pub fn assemble(points: [Point]) -> Assembly {
     invariant assembler.assembly.alone == lone_points(points[..at])
     invariant assembler.assembly.canceled == points[..at].filter(each => each.is_deleted)
     invariant assembler.assembly.to_recheck.is_empty() == have_known_codes(points[..at])
+
+    // Each deleted start whose label was open has been noted.
     invariant has_starts_so_far(assembler.deleted_starts, points, at)
 
     spec before = assembler

@@ -137,20 +137,16 @@ proof fn passed_start_is_listed(
 
   // The run's index is the number of runs that began before it.
   spec index = firsts(points, first).size
-  prove begins_a_run(points, first)
   prove firsts(points, first + 1) == firsts(points, first) + [first]
   runs_keep_their_indexes(points, first + 1, at)
-  prove index < firsts(points, at).size and firsts(points, at)[index] == first
   prove is_open(points, first, at)
   prove interrupts(points, at, index)
 
+  // So the start was noted, and the run has grown since.
   spec starts = done.deleted_starts
-  prove any each in starts { each.index == index and is_start_at(each, points, at) }
   spec start =
     starts[starts.find_where(each => each.index == index and is_start_at(each, points, at)) else 0]
   when_a_start_is_passed(done, points, start, at)
-  runs_keep_their_indexes(points, at, points.size)
-  prove label_of(points[first]) == done.assembly.outlines[index].label
 }
 
 proof fn passed_starts_are_complete(done: Assembler, points: [Point], items: [recheck.Item]) {
