@@ -118,6 +118,7 @@ to 100,000 points with the old writer, and checks the results against where the 
 The proofs are about runs that finish. Indexes and sums that aren't proved safe are checked as the
 program runs, and a failed check ends it with 101.
 
-A job of a million points takes about a second and 300 MB, or 8 seconds if it's compared with the old
-reader. A `FIX` takes time for each point that it covers. The search for crossings tries every pair of
-edges, so a single outline of 100,000 points takes about 10 seconds, or 25 if it's very jagged.
+A job of a million points takes about a second and 300 MB, or 2 seconds and 550 MB if every point is
+to be rechecked, or about 10 seconds if it's compared with the old reader. A `FIX` takes time for each
+point that it covers. The search for crossings tries every pair of edges, so a single outline of
+100,000 points takes about 10 seconds, or 25 if it's very jagged.
