@@ -1,5 +1,5 @@
 // Exact geometry on the site's plan. A ring is a list of corners, whose edge i runs from corner i
-// to the next, and from the last back to the first.
+// to the next, and from the last back to the first. A line is the same, without that last edge.
 part proofs/geometry
 
 import ./units { Position, SquareMeters }
@@ -65,6 +65,43 @@ spec fn is_on_another_edge(ring: [Position], edge: Int, corner: Int) -> Bool {
     and corner != edge
     and corner != after(edge, ring.size)
     and share_a_point(ring[edge], ring[after(edge, ring.size)], ring[corner], ring[corner])
+}
+
+// The edges from a to b and from b to c share a point other than b.
+spec fn share_more_than_a_corner(a: Position, b: Position, c: Position) -> Bool {
+  a != b and any at: Fractions { coincide(a, b, b, c, at) and at.s < at.n }
+}
+
+// A line's edge i and its later edge j share a point, other than the corner between neighbors.
+pub spec fn line_crosses_at(line: [Position], i: Int, j: Int) -> Bool {
+  opaque
+
+  0 <= i < j < line.size - 1
+    and if j == i + 1 {
+      share_more_than_a_corner(line[i], line[j], line[j + 1])
+    } else {
+      share_a_point(line[i], line[i + 1], line[j], line[j + 1])
+    }
+}
+
+// None of the line's first `count` edges meets a later one.
+pub spec fn is_clear_before(line: [Position], count: Int) -> Bool {
+  every i in 0..count {
+    every j in 0..line.size { not line_crosses_at(line, i, j) }
+  }
+}
+
+pub spec fn line_never_crosses(line: [Position]) -> Bool {
+  opaque
+
+  is_clear_before(line, line.size)
+}
+
+// Edge i is the earliest that meets a later one, and j is the earliest that it meets.
+pub spec fn line_first_crosses_at(line: [Position], i: Int, j: Int) -> Bool {
+  line_crosses_at(line, i, j)
+    and is_clear_before(line, i)
+    and every earlier in 0..j { not line_crosses_at(line, i, earlier) }
 }
 
 // Twice the area that's swept out from the grid's origin on the way from a to b.
@@ -149,6 +186,34 @@ pub fn find_crossing(ring: [Position]) -> (Size, Size)? {
     for j in i + 2..ring.size {
       next = if j + 1 == ring.size { 0 } else { j + 1 }
       if next != i and edges_meet(ring[i], ring[i + 1], ring[j], ring[next]) { return (i, j) }
+    }
+  }
+
+  none
+}
+
+// Whether the edge from b to c runs back over the one from a to b. The shorter then ends on the
+// longer.
+fn runs_back(a: Position, b: Position, c: Position) -> Bool {
+  claim result == share_more_than_a_corner(a, b, c)
+
+  a != b and b != c and (edges_meet(a, b, c, c) or edges_meet(b, c, a, a))
+}
+
+// Returns the first two edges of a line that cross, touch or run back over each other.
+pub fn find_line_crossing(line: [Position]) -> (Size, Size)? {
+  claim if result is some((i, j)) {
+    line_first_crosses_at(line, i, j)
+  } else {
+    line_never_crosses(line)
+  }
+
+  for i in 0..line.size - 2 {
+    invariant is_clear_before(line, i)
+
+    if runs_back(line[i], line[i + 1], line[i + 2]) { return (i, i + 1) }
+    for j in i + 2..line.size - 1 {
+      if edges_meet(line[i], line[i + 1], line[j], line[j + 1]) { return (i, j) }
     }
   }
 

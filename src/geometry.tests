@@ -4,12 +4,12 @@ fn at(east_mm: Int, north_mm: Int) -> Position {
   Position { east: Meters.units(east_mm), north: Meters.units(north_mm) }
 }
 
-fn ring_of(corners: [(Int, Int)]) -> List<Position> {
+fn in_meters(corners: [(Int, Int)]) -> List<Position> {
   corners.map(((east, north)) => at(east * 1000, north * 1000))
 }
 
 test "a concave ring has the same area in either direction" {
-  ring = ring_of([(0, 0), (4, 0), (4, 1), (1, 1), (1, 3), (0, 3)])
+  ring = in_meters([(0, 0), (4, 0), (4, 1), (1, 1), (1, 3), (0, 3)])
   expect find_crossing(ring) is none
   expect area(ring) == 6 and area(ring.reversed()) == 6
 }
@@ -19,7 +19,7 @@ test "an area is rounded to the nearest thousandth" {
   expect area([at(0, 0), at(1, 0), at(0, 3000)]) == 0.002
 }
 
-test "corners in line have no area" { expect area(ring_of([(0, 0), (2, 2), (1, 1)])) is none }
+test "corners in line have no area" { expect area(in_meters([(0, 0), (2, 2), (1, 1)])) is none }
 
 test "a sliver that isn't quite in line has an area, even if that rounds to nothing" {
   expect area([at(0, 0), at(1, 0), at(0, 1)]) == 0
@@ -27,15 +27,15 @@ test "a sliver that isn't quite in line has an area, even if that rounds to noth
 
 test "the largest ring has an exact area" {
   far = 40_000_000
-  ring = ring_of([(-far, -far), (far, -far), (far, far), (-far, far)])
+  ring = in_meters([(-far, -far), (far, -far), (far, far), (-far, far)])
   expect find_crossing(ring) is none and area(ring) == 6_400_000_000_000_000
 }
 
 test "crossing, touching and doubling back are all found" {
-  expect find_crossing(ring_of([(0, 0), (2, 2), (2, 0), (0, 2)])) == (0, 2)
-  expect find_crossing(ring_of([(0, 0), (2, 0), (0, 2), (2, 2)])) == (1, 3)
-  expect find_crossing(ring_of([(0, 0), (4, 0), (4, 2), (2, 0), (0, 2)])) == (0, 2)
-  expect find_crossing(ring_of([(0, 0), (4, 0), (2, 0), (2, 2)])) == (0, 2)
+  expect find_crossing(in_meters([(0, 0), (2, 2), (2, 0), (0, 2)])) == (0, 2)
+  expect find_crossing(in_meters([(0, 0), (2, 0), (0, 2), (2, 2)])) == (1, 3)
+  expect find_crossing(in_meters([(0, 0), (4, 0), (4, 2), (2, 0), (0, 2)])) == (0, 2)
+  expect find_crossing(in_meters([(0, 0), (4, 0), (2, 0), (2, 2)])) == (0, 2)
 }
 
 test "a miss by a millimeter on a national grid isn't a crossing" {
@@ -60,5 +60,37 @@ test "any two edges on a small grid meet just when walking along them finds a co
       expect edges_meet(places[i / 9], places[i % 9], places[j / 9], places[j % 9])
         == first.has_any(second)
     }
+  }
+}
+
+test "a line may turn any way, or go straight on, and its ends aren't joined" {
+  expect find_line_crossing(in_meters([(0, 0), (1, 1), (2, 2), (2, 0)])) is none
+  expect find_line_crossing(in_meters([(0, 0), (1, 1), (2, -1), (3, 0)])) is none
+  expect find_line_crossing([at(0, 0), at(9000, 0), at(0, 1)]) is none
+  expect find_line_crossing(in_meters([(0, 0), (1, 1)])[..each(0..=2)]) is none
+}
+
+test "a line that crosses, touches or runs back over itself is found" {
+  expect find_line_crossing(in_meters([(0, 0), (2, 2), (2, 0), (0, 2)])) == (0, 2)
+  expect find_line_crossing(in_meters([(0, 0), (2, 0), (2, 2), (0, 0)])) == (0, 2)
+  expect find_line_crossing(in_meters([(0, 0), (2, 0), (each(-1, 0, 1), 0)])) == (0, 1)
+}
+
+test "a line's earliest edge that meets a later one comes before one that runs back" {
+  expect find_line_crossing(in_meters([(0, 0), (4, 0), (4, 4), (4, 2), (2, -2), (1, 2)])) == (0, 3)
+}
+
+test "every line of five corners on a small grid first crosses where walking along it says" {
+  walks = List.filled_by(81, edge => steps_along(edge / 9, edge % 9))
+  common = List.filled_by(81 * 81, pair => walks[pair / 81].intersection(walks[pair % 81]).size)
+  for choice in 0..9.pow(5) {
+    cells = List.filled_by(5, place => choice / 9.pow(place) % 9)
+    edges = List.filled_by(4, i => cells[i] * 9 + cells[i + 1])
+    pairs: List<(Size, Size)> = [(0, 1), (0, 2), (0, 3), (1, 2), (1, 3), (2, 3)]
+
+    // Neighbors always share their corner.
+    crossings =
+      pairs.filter(((i, j)) => common[edges[i] * 81 + edges[j]] > if j == i + 1 { 1 } else { 0 })
+    expect find_line_crossing(cells.map(cell => at(cell / 3, cell % 3))) == crossings.first()
   }
 }
