@@ -2,7 +2,7 @@
 // to the next, and from the last back to the first. A line is the same, without that last edge.
 part proofs/geometry
 
-import ./units { Position, SquareMeters }
+import ./units { Meters, Position, SquareMeters }
 
 // Two fractions, s/n and t/n, of any precision.
 spec data Fractions { s: Int, t: Int, n: Int }
@@ -248,4 +248,21 @@ fn is_all_in_line(ring: [Position]) -> Bool {
 
   proof one_line_decides(ring, ring[0], other)
   ring.all(corner => turn(ring[0], other, corner) == 0)
+}
+
+// Adds up a line's edges, and rounds once, to a millimeter. A float can't hold a long edge closely
+// enough to round it right, so each is split into whole millimeters and what they overshoot it by.
+pub fn length(line: [Position]) -> Meters {
+  var millimeters = 0, overshoot = 0.0
+  for i in 1..line.size {
+    east = i128(line[i].east.units - line[i - 1].east.units)
+    north = i128(line[i].north.units - line[i - 1].north.units)
+    square = east * east + north * north
+    root = F64(square).sqrt()
+    whole = (root + 1.0).floor().to_int() else panic("an edge is within the grid")
+    millimeters += whole
+    overshoot += F64(i128(whole) * whole - square) / (F64(whole) + root)
+  }
+
+  Meters.units(millimeters - (overshoot.round().to_int() else panic("it's about 1 mm an edge")))
 }

@@ -94,3 +94,30 @@ test "every line of five corners on a small grid first crosses where walking alo
     expect find_line_crossing(cells.map(cell => at(cell / 3, cell % 3))) == crossings.first()
   }
 }
+
+test "a line's length has every edge, and none back to its start" {
+  expect length(in_meters([(2, 2), (2, 8), (10, 8)])) == 14
+  expect length(in_meters([(0, 0), (-3, -4)])) == 5
+}
+
+// Each edge is 1.414 mm.
+test "a length is rounded once, after its edges are added" {
+  zigzag = List.filled_by(10_001, corner => at(corner, corner % 2))
+  expect length(zigzag[..2]) == 0.001 and length(zigzag[..3]) == 0.003
+  expect length(zigzag) == 14.142
+}
+
+// These fall on either side of a half millimeter, by less than a ten-billionth of one.
+test "a very long line is rounded the right way" {
+  (start, end) = (at(0, 0), at(10_000_000_000, 100_000))
+  expect length([start, end]) == 10_000_000
+  expect length([start, end, at(20_000_000_000, 100_001)]) == 20_000_000.001
+}
+
+type Offset = Int where -40_000_000_000 <= it <= 40_000_000_000
+
+test "an edge's length is the nearest millimeter" (east: Offset, north: Offset) {
+  twice = 2 * i128(length([at(-east, -north), at(east, north)]).units)
+  square = 16 * (i128(east) * east + i128(north) * north)
+  expect max(twice - 1, 0) * (twice - 1) <= square < (twice + 1) * (twice + 1)
+}
