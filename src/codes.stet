@@ -11,7 +11,7 @@ pub data Label { kind: Kind, number: Int }
 
 pub fn Label.text(self) -> Text { "{@kind.letter}{@number}" }
 
-pub type Action = start | extend | close | cancel
+pub type Action = start | extend | close | end | cancel
 
 // A spot is a point that's meant to stand alone.
 pub type Code = outline(Label, Action) | spot | unknown
@@ -23,6 +23,7 @@ pub fn parse(text: Str) -> Code {
     [label] => outline_code(label, :extend)
     [label, "ST"] => outline_code(label, :start)
     [label, "CL"] => outline_code(label, :close)
+    [label, "EN"] => outline_code(label, :end)
     [label, "X"] => outline_code(label, :cancel)
     else => :unknown
   }
@@ -42,6 +43,7 @@ test "outline codes are read in either case, and with leading zeros" {
   expect parse("W1 ST") == :outline(Label { kind: :wall, number: 1 }, :start)
   expect parse("p012") == :outline(Label { kind: :pit, number: 12 }, :extend)
   expect parse("T3  cl") == :outline(Label { kind: :trench, number: 3 }, :close)
+  expect parse("w01 en") == :outline(Label { kind: :wall, number: 1 }, :end)
   expect parse("W1 X") == :outline(Label { kind: :wall, number: 1 }, :cancel)
 }
 
@@ -50,5 +52,6 @@ test "a spot may have a note" {
 }
 
 test "a slip of the finger isn't guessed at" {
-  expect parse(each("", "W", "W1 C", "W1CL", "W-1", "Q1", "W1 ST P1", "FINDS")) == :unknown
+  expect parse(each("", "W", "W1 C", "W1CL", "W1 END", "W-1", "Q1", "W1 ST P1", "FINDS"))
+    == :unknown
 }

@@ -60,7 +60,7 @@ spec fn does(point: Point, label: Label, action: Action) -> Bool {
 }
 
 spec fn ends(point: Point, label: Label) -> Bool {
-  does(point, label, :close) or does(point, label, :cancel)
+  does(point, label, :close) or does(point, label, :end) or does(point, label, :cancel)
 }
 
 // Two points belong to one use of a label: both have it, and on the way from the first to the later
@@ -228,7 +228,7 @@ fn Assembler.add(edit self, point: Point) {
   claim takes_step(old self, self, point)
   claim notes_start(old self, self, point)
 
-  // A deleted point's code changes no outline, so a start or a close can be deleted and shot again.
+  // A deleted point's code changes no outline, so a start or an end can be deleted and shot again.
   if point.is_deleted {
     if codes.parse(point.code) is :outline(label, :start) and @open.get(label) is some(index) {
       points_before = @assembly.outlines[index].points.size
@@ -252,7 +252,7 @@ fn Assembler.add(edit self, point: Point) {
         @assembly.outlines.push(Outline { label, points: [point] })
       }
 
-      if action is :close | :cancel { _ = @open.swap_remove(label) }
+      if action is :close | :end | :cancel { _ = @open.swap_remove(label) }
     }
   }
 }

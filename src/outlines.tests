@@ -48,6 +48,21 @@ test "a second start leaves the first outline open" {
     == "W1 [1, 2] open; W1 [3, 4] closed; alone []; canceled []"
 }
 
+test "an end code makes a point the last of its outline, without closing it" {
+  typed = "W1 ST,P1 ST,W1 EN,P1 EN,W1,P1 EN"
+  expect summary(typed)
+    == "W1 [1, 3] open; P1 [2, 4] open; W1 [5] open; P1 [6] open; alone []; canceled []"
+  expect messages(typed) == [
+    "W1 from point 5 has no start code, so earlier points may be missing",
+    "P1 from point 6 has no start code, so earlier points may be missing",
+  ]
+}
+
+test "a deleted end reopens its outline, and isn't listed" {
+  typed = "W1 ST,-W1 EN,W1,W1 EN"
+  expect summary(typed) == "W1 [1, 3, 4] open; alone []; canceled [2]" and messages(typed) == []
+}
+
 test "a deleted point's code does nothing" {
   expect summary("P1 ST,-P1 X,-P1 CL,-FIND,P1 CL")
     == "P1 [1, 5] closed; alone []; canceled [2, 3, 4]"
@@ -79,12 +94,15 @@ table Typed          | text: Str {
   wall_start         | "W1 ST"
   wall               | "W1"
   wall_close         | "W1 CL"
+  wall_end           | "W1 EN"
   wall_cancel        | "W1 X"
   pit_start          | "P1 ST"
   pit                | "P1"
   pit_close          | "P1 CL"
+  pit_end            | "P1 EN"
   pit_cancel         | "P1 X"
   deleted_close      | "-W1 CL"
+  deleted_end        | "-W1 EN"
   deleted_cancel     | "-W1 X"
   deleted_wall_start | "-W1 ST"
   deleted_pit_start  | "-P1 ST"
@@ -97,7 +115,7 @@ fn model_runs(points: [Point], label: Str) -> List<List<Point>> {
   for point in points.filter(point => point.code.starts_with(label) and not point.is_deleted) {
     if point.code.ends_with("ST") { runs.push([]) }
     runs[runs.size - 1].push(point)
-    if point.code.ends_with("CL") or point.code.ends_with("X") { runs.push([]) }
+    if point.code[2..] is " CL" | " EN" | " X" { runs.push([]) }
   }
 
   runs.filter(run => not run.is_empty())

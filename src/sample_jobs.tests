@@ -6,10 +6,12 @@ pub table Typed | text: Str {
   pit_start     | "P1 ST"
   pit           | "P1"
   pit_close     | "p01 cl"
+  pit_end       | "P1 EN"
   pit_cancel    | "P1 X"
   wall_start    | "W1 ST"
   wall          | "W1"
   wall_close    | "W1 CL"
+  wall_end      | "W1 EN"
   find          | "FIND bronze coin"
   slip          | "W1 C"
 }

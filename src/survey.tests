@@ -104,7 +104,7 @@ test "just the doubtful codes and the flawed outlines are to be rechecked" (step
       }
 
       if is_start or not open.has(label) { open[label] = OpenOutline { name } }
-      if point.code.upper_ascii().ends_with("CL") { _ = open.swap_remove(label) }
+      if point.code.upper_ascii().last_bytes(2) is "CL" | "EN" { _ = open.swap_remove(label) }
     }
   }
 
