@@ -19,7 +19,9 @@ data FeatureEntry {
   label: Text,
   kind: Text,
   closed: Bool,
+  line: Bool?,  // which only a line has
   area: SquareMeters?,
+  length: Meters?,
   points: List<PointEntry>,
 }
 
@@ -42,10 +44,11 @@ spec fn shows_feature(entry: FeatureEntry, feature: Feature) -> Bool {
     and entry.kind == feature.outline.label.kind.name
     and entry.closed == feature.outline.is_closed()
     and shows_points(entry.points, feature.outline.points)
-    and if entry.area is some(area) {
-      feature.extent == :area(area)
-    } else {
-      feature.extent is :flawed(_)
+    and entry.line == (if features.was_ended_as_line(feature.outline) { some(true) } else { none })
+    and match feature.extent {
+      :area(area) => entry.area == area and entry.length is none
+      :length(length) => entry.area is none and entry.length == length
+      :flawed(_) => entry.area is none and entry.length is none
     }
 }
 
@@ -57,7 +60,7 @@ pub fn to_json(survey: Survey, comparison: Comparison) -> Text {
 }
 
 fn document(survey: Survey, comparison: Comparison) -> Document {
-  // It has all of the survey's points, areas and things to recheck, each in its place.
+  // It has all of the survey's points, areas, lengths and things to recheck, each in its place.
   claim result.features.size == survey.features.size
   claim every at, entry in result.features { shows_feature(entry, survey.features[at]) }
   claim shows_points(result.alone, survey.alone) and shows_points(result.canceled, survey.canceled)
@@ -79,7 +82,9 @@ fn feature_entry(feature: Feature) -> FeatureEntry {
     label: feature.outline.label.text(),
     kind: feature.outline.label.kind.name,
     closed: feature.outline.is_closed(),
+    line: if feature.outline.is_line() { true } else { none },
     area: if feature.extent is :area(area) { area } else { none },
+    length: if feature.extent is :length(length) { length } else { none },
     points: point_entries(feature.outline.points),
   }
 }

@@ -1,32 +1,43 @@
-// Decides which outlines get an area.
+// Decides which outlines get an area, and which get a length.
 part proofs/features
 
 import ./codes
 import ./geometry { after, crosses_at, is_area_of, lie_in_line, never_crosses }
 import ./job { Point }
 import ./outlines { Outline }
-import ./units { Position, SquareMeters }
+import ./units { Meters, Position, SquareMeters }
 
 // An edge of an outline, by the numbers of the points at its ends.
 pub data Edge { from: Size, to: Size }
 
-// Why an outline gets no area.
-pub type Flaw = never_closed | crosses_itself(Edge, Edge) | encloses_nothing
+// Why a line gets no length, or any other outline no area.
+pub type Flaw = never_closed | crosses_itself(Edge, Edge) | encloses_nothing | too_few_corners
 
-pub type Extent = area(SquareMeters) | flawed(Flaw)
+pub type Extent = area(SquareMeters) | length(Meters) | flawed(Flaw)
 
 pub type Feature { pub readonly outline: Outline, pub readonly extent: Extent }
   // An outline that was never closed, or that crosses or touches itself, has no area.
   claim if @extent is :area(_) { was_closed(@outline) }
   claim if @extent is :area(_) { never_crosses(ring_of(places_of(@outline.points))) }
+  // A line never has an area, and nothing else has a length.
+  claim if was_ended_as_line(@outline) {
+    @extent is not :area(_)
+  } else {
+    @extent is not :length(_)
+  }
 
-// An outline has an area just if it's sound. That's the area of all its shots, and a flaw that's
-// reported is really there.
+// An outline has an area just if it's sound, and a length just if it's a sound line. The area is
+// that of all its shots, and a flaw that's reported is really there.
 pub spec fn is_measured_right(feature: Feature) -> Bool {
   opaque
 
   (feature.extent is :area(_)) == is_sound(feature.outline)
-    and is_true_of(feature.extent, feature.outline)
+    and (feature.extent is :length(_)) == is_sound_line(feature.outline)
+    and if was_ended_as_line(feature.outline) {
+      is_true_of_line(feature.extent, line_corners(feature.outline.points))
+    } else {
+      is_true_of(feature.extent, feature.outline)
+    }
 }
 
 spec fn is_sound(outline: Outline) -> Bool {
@@ -39,6 +50,7 @@ spec fn is_true_of(extent: Extent, outline: Outline) -> Bool {
   places = places_of(outline.points)
   match extent {
     :area(area) => is_area_of(places, area)
+    :length(_) | :flawed(:too_few_corners) => false
     :flawed(:never_closed) => not was_closed(outline)
     :flawed(:encloses_nothing) => lie_in_line(places)
     :flawed(:crosses_itself(first, second)) => any i in 0..ring_of(places).size {
@@ -84,6 +96,38 @@ spec fn has_point(points: [Point], number: Int, place: Position) -> Bool {
   any point in points { point.number == number and point.prism.position == place }
 }
 
+pub spec fn was_ended_as_line(outline: Outline) -> Bool {
+  outline.label.kind is :wall | :trench
+    and codes.parse(outline.points[outline.points.size - 1].code) == :outline(outline.label, :end)
+}
+
+spec fn is_sound_line(outline: Outline) -> Bool {
+  was_ended_as_line(outline)
+    and line_corners(outline.points).size >= 2
+    and geometry.line_never_crosses(places_of(line_corners(outline.points)))
+}
+
+// What the length is, is left to `geometry.length`, which is only tested.
+spec fn is_true_of_line(extent: Extent, line: [Point]) -> Bool {
+  match extent {
+    :length(_) => true
+    :area(_) | :flawed(:never_closed | :encloses_nothing) => false
+    :flawed(:too_few_corners) => line.size < 2
+    :flawed(:crosses_itself(first, second)) => any i in 0..line.size - 1 {
+      any j in 0..line.size - 1 {
+        geometry.line_first_crosses_at(places_of(line), i, j)
+          and first == Edge { from: line[i].number, to: line[i + 1].number }
+          and second == Edge { from: line[j].number, to: line[j + 1].number }
+      }
+    }
+  }
+}
+
+// Every point is a corner of a line, unless the one before it is at exactly the same place.
+spec fn line_corners(points: [Point]) -> [Point] {
+  points.deduped_by(point => point.prism.position)
+}
+
 pub fn Feature.new(outline: Outline) -> Feature {
   claim result.outline == outline
   claim is_measured_right(result)
@@ -94,7 +138,10 @@ pub fn Feature.new(outline: Outline) -> Feature {
   }
 
   proof sound_outline_never_doubles_back(outline)
-  Feature { outline, extent: measure(outline) }
+  Feature {
+    outline,
+    extent: if outline.is_line() { measure_line(outline.points) } else { measure(outline) },
+  }
 }
 
 fn measure(outline: Outline) -> Extent {
@@ -113,18 +160,39 @@ fn measure(outline: Outline) -> Extent {
   if geometry.area(ring) is some(area) { :area(area) } else { :flawed(:encloses_nothing) }
 }
 
+fn measure_line(points: [Point]) -> Extent {
+  spec line = line_corners(points)
+  claim (result is :length(_)) == (line.size >= 2 and geometry.line_never_crosses(places_of(line)))
+  claim is_true_of_line(result, line)
+
+  kept = without_repeats(points)
+  if kept.size < 2 { return :flawed(:too_few_corners) }
+  places = positions(kept)
+  if geometry.find_line_crossing(places) is some((first, second)) {
+    return :flawed(:crosses_itself(edge(kept, first), edge(kept, second)))
+  }
+
+  :length(geometry.length(places))
+}
+
 // Shooting a corner twice in a row, or closing on the first corner, isn't a crossing.
 fn corners(points: [Point]) -> List<Point> {
   claim places_of(result) == ring_of(places_of(points))
   claim every corner in result { points.has(corner) }
 
   proof merging_leaves_the_ring(points)
-  var kept = copy points
-  kept.dedup_by(point => point.prism.position)
+  var kept = without_repeats(points)
   if kept.size > 0 and kept[kept.size - 1].prism.position == kept[0].prism.position {
     _ = kept.pop()
   }
 
+  kept
+}
+
+// Shots in a row at exactly one place are one corner, and the first of them names it.
+fn without_repeats(points: [Point]) -> List<Point> {
+  var kept = copy points
+  kept.dedup_by(point => point.prism.position)
   kept
 }
 
@@ -141,5 +209,6 @@ pub fn Flaw.text(self) -> Text {
       "crosses itself, where edge {first.from}-{first.to} meets edge {second.from}-{second.to}"
     }
     :encloses_nothing => "has fewer than three corners, or has them all in line"
+    :too_few_corners => "has fewer than two corners"
   }
 }

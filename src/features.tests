@@ -1,17 +1,16 @@
-import ./codes { Label }
 import ./instrument { Prism }
-import ./units { Meters }
 
 // The points are numbered from 1, and the last one has `last_code`.
 fn extent_of(places: [(Int, Int)], last_code: Str = "P1 CL") -> Extent {
+  :outline(label, _) = codes.parse(last_code) else panic("the code has a label")
   points = List.filled_by(places.size, index => {
     (east, north) = places[index]
     position = Position { east: Meters.units(east * 1000), north: Meters.units(north * 1000) }
-    code = if index == places.size - 1 { last_code } else { "P1" }
+    code = if index == places.size - 1 { last_code } else { label.text() }
     Point { number: index + 1, code, prism: Prism { position, level: 0 }, pole: 0 }
   })
 
-  Feature(Outline { label: Label { kind: :pit, number: 1 }, points }).extent
+  Feature(Outline { label, points }).extent
 }
 
 test "a closed outline gets its area" { expect extent_of([(0, 0), (3, 0), (0, 4)]) == :area(6) }
@@ -38,6 +37,25 @@ test "a point or a line encloses nothing" {
   expect extent_of([(0, 0)]) == :flawed(:encloses_nothing)
   expect extent_of([(0, 0), (1, 1)]) == :flawed(:encloses_nothing)
   expect extent_of([(0, 0), (2, 2), (1, 1)]) == :flawed(:encloses_nothing)
+}
+
+test "a wall or a trench edge that ends with the end code gets its length, but a pit doesn't" {
+  places = [(0, 0), (3, 0), (0, 4)]
+  expect extent_of(places, each("W1 EN", "t02 en")) == :length(8)
+  expect extent_of(places, each("P1 EN", "W1")) == :flawed(:never_closed)
+  expect extent_of(places, "W1 CL") == :area(6)
+}
+
+test "shots in a row at one place are one corner of a line, named by the first" {
+  expect extent_of([(0, 0), (0, 0), (3, 4), (3, 4)], "W1 EN") == :length(5)
+  expect extent_of(List.filled(each(1..=3), (2, 2)), "W1 EN") == :flawed(:too_few_corners)
+  expect extent_of([(0, 0), (0, 0), (3, 0), (3, 0), (1, 0), (1, 0)], "W1 EN")
+    == :flawed(:crosses_itself(Edge { from: 1, to: 3 }, Edge { from: 3, to: 5 }))
+}
+
+test "a line that ends exactly on its start gets no length" {
+  expect extent_of([(0, 0), (3, 0), (0, 4), (0, 0)], "W1 EN")
+    == :flawed(:crosses_itself(Edge { from: 1, to: 2 }, Edge { from: 3, to: 4 }))
 }
 
 // Twice the area by Pick's theorem, which counts the grid's points inside a ring and on its edges.

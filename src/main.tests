@@ -416,3 +416,134 @@ test "a negative instrument height refuses the job" with scenarios {
     }
   })
 }
+
+test "a line with no length is to be rechecked, and so is a pit that ends as a line"
+    with scenarios {
+  input = """
+    JOB,No lengths
+    CTL,A,100.000,200.000,50.000
+    CTL,B,100.000,250.000,50.000
+    STN,A,1.500,B,0.0000
+    POLE,1.800
+    PT,1,45.0000,90.0000,2.828,W1 ST
+    PT,2,45.0000,90.0000,5.657,W1
+    PT,3,63.4349,90.0000,4.472,W1
+    PT,4,26.5651,90.0000,4.472,W1 EN
+    PT,5,0.0000,90.0000,2.000,W2 ST
+    PT,6,0.0000,90.0000,8.000,W2
+    PT,7,0.0000,90.0000,8.000,W2
+    PT,8,0.0000,90.0000,5.000,W2 EN
+    PT,9,68.1986,90.0000,5.385,P1 ST
+    PT,10,59.0362,90.0000,5.831,P1
+    PT,11,63.4349,90.0000,6.708,P1 EN
+    PT,12,90.0000,90.0000,3.000,T1 ST
+    PT,13,36.8699,90.0000,5.000,T1
+    PT,14,90.0000,90.0000,6.000,T1
+    PT,15,90.0000,90.0000,3.000,T1 EN
+    PT,16,90.0000,90.0000,7.000,W3 EN
+    END
+    """
+  expected = """
+    Job: No lengths
+    Old reader: not compared, since there's something to recheck
+
+    Recheck before backfilling: 6
+      W3 from point 16 has no start code, so earlier points may be missing
+      W1 from point 1 crosses itself, where edge 1-2 meets edge 3-4
+      W2 from point 5 crosses itself, where edge 5-6 meets edge 6-8
+      P1 from point 9 was never closed
+      T1 from point 12 crosses itself, where edge 12-13 meets edge 14-15
+      W3 from point 16 has fewer than two corners
+
+    Features: 5
+      W1, wall, line, no length: it crosses itself, where edge 1-2 meets edge 3-4
+        point         east        north     level  code
+            1      102.000      202.000    49.700  W1 ST
+            2      104.000      204.000    49.700  W1
+            3      104.000      202.000    49.700  W1
+            4      102.000      204.000    49.700  W1 EN
+      W2, wall, line, no length: it crosses itself, where edge 5-6 meets edge 6-8
+        point         east        north     level  code
+            5      100.000      202.000    49.700  W2 ST
+            6      100.000      208.000    49.700  W2
+            7      100.000      208.000    49.700  W2
+            8      100.000      205.000    49.700  W2 EN
+      P1, pit, no area: it was never closed
+        point         east        north     level  code
+            9      105.000      202.000    49.700  P1 ST
+           10      105.000      203.000    49.700  P1
+           11      106.000      203.000    49.700  P1 EN
+      T1, trench edge, line, no length: it crosses itself, where edge 12-13 meets edge 14-15
+        point         east        north     level  code
+           12      103.000      200.000    49.700  T1 ST
+           13      103.000      204.000    49.700  T1
+           14      106.000      200.000    49.700  T1
+           15      103.000      200.000    49.700  T1 EN
+      W3, wall, line, no length: it has fewer than two corners
+        point         east        north     level  code
+           16      107.000      200.000    49.700  W3 EN
+
+    Standing alone: 0
+
+    Canceled: 0
+    """
+  expect_report(input, expected, exit_code: 1)
+}
+
+test "a deleted end reopens a line, which has a length" with scenarios {
+  input = """
+    JOB,Reopened
+    CTL,A,100.000,200.000,50.000
+    CTL,B,100.000,250.000,50.000
+    STN,A,1.500,B,0.0000
+    POLE,1.800
+    PT,1,0.0000,90.0000,2.000,W1 ST
+    PT,2,0.0000,90.0000,4.000,W1 EN
+    DEL,2
+    PT,3,0.0000,90.0000,5.000,W1 ST
+    DEL,3
+    PT,4,0.0000,90.0000,6.000,W1
+    FIX,4,4,2.800
+    PT,5,23.9625,90.0000,9.849,W1 EN
+    PT,6,45.0000,90.0000,2.828,W1
+    END
+    """
+  expected = """
+    Job: Reopened
+    Old reader: not compared, since a height was corrected
+
+    Recheck before backfilling: 3
+      W1 from point 6 has no start code, so earlier points may be missing
+      W1 from point 1 runs on past the deleted start at point 3, so it may be two outlines
+      W1 from point 6 was never closed
+
+    Features: 2
+      W1, wall, line, length 9.000 m
+        point         east        north     level  code
+            1      100.000      202.000    49.700  W1 ST
+            4      100.000      206.000    48.700  W1
+            5      104.000      209.000    49.700  W1 EN
+      W1, wall, no area: it was never closed
+        point         east        north     level  code
+            6      102.000      202.000    49.700  W1
+
+    Standing alone: 0
+
+    Canceled: 2
+        point         east        north     level  code
+            2      100.000      204.000    49.700  W1 EN (deleted)
+            3      100.000      205.000    49.700  W1 ST (deleted)
+    """
+  expect_report(input, expected, exit_code: 1)
+}
+
+test "--json marks a line, and gives any length before its points" with scenarios {
+  input =
+    one_point.replace("LEVEL", "W1 ST\nPT,2,90,90,6.5,W1 EN\nPT,3,0,90,1,T1 EN\nPT,4,0,90,1,P1 EN")
+  with_tool(() => {
+    output = run_command("--json", input: input).stdout
+    expect output.contains(`"kind":"wall","closed":false,"line":true,"length":2.500,"points":[`)
+    expect output.contains(`"kind":"trench","closed":false,"line":true,"points":[`)
+    expect output.contains(`"kind":"pit","closed":false,"points":[`)
+  })
+}

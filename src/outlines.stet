@@ -14,6 +14,9 @@ fn name_of(label: Label, first: Point) -> Text { "{label.text()} from point {fir
 
 pub fn Outline.is_closed(self) -> Bool { @ends_with(:close) }
 
+// A pit can't be a line, so one that ends with the end code was just never closed.
+pub fn Outline.is_line(self) -> Bool { @label.kind != :pit and @ends_with(:end) }
+
 fn Outline.ends_with(self, action: Action) -> Bool {
   @points.last() is some(last) and codes.parse(last.code) == :outline(@label, action)
 }

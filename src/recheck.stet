@@ -12,7 +12,7 @@ pub type Item =
   | nothing_to_cancel(Label, number: Size)
   | no_start(outline: Text)
   | deleted_start(outline: Text, number: Size)
-  | no_area(outline: Text, Flaw)
+  | flawed_outline(outline: Text, Flaw)
   | old_reader(finding: Text)
 
 pub fn Item.message(self) -> Text {
@@ -33,7 +33,7 @@ pub fn Item.message(self) -> Text {
     :deleted_start(outline, number) => {
       "{outline} runs on past the deleted start at point {number}, so it may be two outlines"
     }
-    :no_area(outline, flaw) => "{outline} {flaw.text()}"
+    :flawed_outline(outline, flaw) => "{outline} {flaw.text()}"
     :old_reader(finding) => "the old reader {finding}"
   }
 }

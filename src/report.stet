@@ -29,10 +29,14 @@ fn heading(title: Str, count: Size) -> List<Text> { ["", "{title}: {count}"] }
 
 fn summary(feature: Feature) -> Text {
   label = feature.outline.label
-  match feature.extent {
-    :area(area) => "{label.text()}, {label.kind.title}, area {area} m2"
-    :flawed(flaw) => "{label.text()}, {label.kind.title}, no area: it {flaw.text()}"
+  extent = match feature.extent {
+    :area(area) => "area {area} m2"
+    :length(length) => "line, length {length} m"
+    :flawed(flaw) if feature.outline.is_line() => "line, no length: it {flaw.text()}"
+    :flawed(flaw) => "no area: it {flaw.text()}"
   }
+
+  "{label.text()}, {label.kind.title}, {extent}"
 }
 
 fn point_table(points: [Point]) -> List<Text> {

@@ -14,13 +14,17 @@ fn expected_rows(points: [Point]) -> List<Text> {
 }
 
 fn expected_extent(feature: Feature) -> Text {
+  is_line = feature.outline.points.last()?.code == "W1 EN"
+  lack = if is_line { "line, no length" } else { "no area" }
   match feature.extent {
+    :length(length) => "line, length {length} m"
+    :flawed(:too_few_corners) => "line, no length: it has fewer than two corners"
     :area(area) => "area {area} m2"
     :flawed(:never_closed) => "no area: it was never closed"
     :flawed(:encloses_nothing) =>
       "no area: it has fewer than three corners, or has them all in line"
     :flawed(:crosses_itself(a, b)) => {
-      "no area: it crosses itself, where edge {a.from}-{a.to} meets edge {b.from}-{b.to}"
+      "{lack}: it crosses itself, where edge {a.from}-{a.to} meets edge {b.from}-{b.to}"
     }
   }
 }

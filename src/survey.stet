@@ -36,10 +36,10 @@ pub fn Survey.new(job: Job) -> Survey {
 
   claim every feature in result.features { features.is_measured_right(feature) }
 
-  // Every feature that has no area is on the list to recheck.
+  // Every feature that has neither an area nor a length is on the list to recheck.
   claim every feature in result.features {
     if feature.extent is :flawed(flaw) {
-      result.to_recheck.has(:no_area(feature.outline.name(), flaw))
+      result.to_recheck.has(:flawed_outline(feature.outline.name(), flaw))
     }
   }
 
@@ -57,7 +57,9 @@ pub fn Survey.new(job: Job) -> Survey {
   prove measured.map(feature => feature.outline) == assembly.outlines
   var to_recheck = job.to_recheck + assembly.to_recheck
   for feature in measured {
-    if feature.extent is :flawed(flaw) { to_recheck.push(:no_area(feature.outline.name(), flaw)) }
+    if feature.extent is :flawed(flaw) {
+      to_recheck.push(:flawed_outline(feature.outline.name(), flaw))
+    }
   }
 
   Survey {

@@ -64,7 +64,7 @@ table place_on_list(item: recheck.Item) -> Int {
   :unknown_code(_, _)                                    => 4
   :nothing_to_cancel(_, _) or :no_start(_)               => 5
   :deleted_start(_, _)                                   => 6
-  :no_area(_, _)                                         => 7
+  :flawed_outline(_, _)                                  => 7
   :old_reader(_)                                         => 8
 }
 
