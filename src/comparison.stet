@@ -2,6 +2,7 @@
 import ./features { Feature }
 import ./job { Job, Point }
 import ./old_reader { OldOutline, OldPoint, OldReader, OldReading }
+import ./outlines { Outline }
 import ./recheck
 import ./records { Record }
 import ./survey { Survey }
@@ -61,13 +62,20 @@ spec fn mismatched_count(ours: [Feature], theirs: [OldOutline]) -> Int {
   range_list(0, ours.size).count(i => is_mismatched(ours, theirs, i))
 }
 
-// How far apart two areas may be is left to `is_same_area`, which is only tested.
 spec fn is_mismatched(ours: [Feature], theirs: [OldOutline], at: Int) -> Bool {
   ours.get(at) is some(feature)
     and theirs.get(at) is some(other)
-    and not (other.label == feature.outline.label.text()
-      and other.numbers == feature.outline.points.map(point => Int(point.number))
-      and is_same_area(feature, other))
+    and not (other.label == feature.outline.label.text() and has_same_shape(feature, other))
+}
+
+// How far apart two areas may be is left to `is_same_area`, which is only tested.
+spec fn has_same_shape(ours: Feature, theirs: OldOutline) -> Bool {
+  numbers = ours.outline.points.map(point => Int(point.number))
+  if features.was_ended_as_line(ours.outline) {
+    theirs.numbers == numbers[..numbers.size - 1] and theirs.area is none
+  } else {
+    theirs.numbers == numbers and is_same_area(ours, theirs)
+  }
 }
 
 // The old reader was asked once if the job is clean, and otherwise never, and this is the outcome.
@@ -164,8 +172,7 @@ fn outline_differences(ours: [Feature], reading: OldReading) -> List<Text> {
       == range_list(0, index).count(i => is_mismatched(ours, reading.outlines, i))
 
     outline = ours[index].outline
-    numbers = outline.points.map(point => Int(point.number))
-    if theirs.label != outline.label.text() or theirs.numbers != numbers {
+    if theirs.label != outline.label.text() or theirs.numbers != expected_numbers(outline) {
       found.push("has {theirs.label} with points {theirs.numbers} in place of {outline.name()}")
     } else if not is_same_area(ours[index], theirs) {
       area = if theirs.area is some(value) { "{value.to_fixed(3)} m2" } else { "no area" }
@@ -174,6 +181,13 @@ fn outline_differences(ours: [Feature], reading: OldReading) -> List<Text> {
   }
 
   found
+}
+
+// The old reader doesn't know the end code, so it leaves a line's last point out of its outline.
+fn expected_numbers(outline: Outline) -> List<Int> {
+  var numbers = outline.points.map(point => Int(point.number))
+  if outline.is_line() { _ = numbers.pop() }
+  numbers
 }
 
 // Corners that differ by a millimeter can add or remove a strip that wide along each edge, and

@@ -35,12 +35,12 @@ test "the old reader isn't asked about any other job" {
 }
 
 // Returns what's to be rechecked if the old reader's real answer is changed in some way.
-fn messages_after(change: fn(edit OldReading)) -> List<Text> {
-  :ok(real) = OldReader.read_job(clean_job) else panic("the job is clean")
+fn messages_after(change: fn(edit OldReading), text: Str = clean_job) -> List<Text> {
+  :ok(real) = OldReader.read_job(text) else panic("the job is clean")
   var reading = copy real
   change(edit reading)
   OldReader.read_job.answer_next(:ok(reading))
-  compared(clean_job).to_recheck().map(item => item.message())
+  compared(text).to_recheck().map(item => item.message())
 }
 
 test "a point may differ by one millimeter, but not by two" {
@@ -67,6 +67,26 @@ test "an outline's label, points and area are compared" {
     == ["the old reader gives P1 from point 1 12.022 m2"]
   expect messages_after(reading => reading.outlines[0].area = none)
     == ["the old reader gives P1 from point 1 no area"]
+}
+
+const job_with_a_line = clean_job.replace("P1 CL", "W1 EN").replace("P1", "W1").replace("p0", "w0")
+
+test "the old reader agrees on a line just if it has no last point and no area" {
+  expect compared(job_with_a_line) == :agrees
+  expect messages_after(reading => reading.outlines[0].numbers.push(4), job_with_a_line)
+    == ["the old reader has W1 with points [1, 2, 4] in place of W1 from point 1"]
+  expect messages_after(reading => reading.outlines[0].numbers.truncate(1), job_with_a_line).size
+    == 1
+  expect messages_after(reading => reading.outlines[0].label = "T1", job_with_a_line).size == 1
+  expect messages_after(reading => reading.outlines[0].area = 0.0, job_with_a_line)
+    == ["the old reader gives W1 from point 1 0.000 m2"]
+}
+
+test "a line's last point is still compared, and no other outline may lack one" {
+  expect messages_after(reading => reading.points[3].east += 0.002, job_with_a_line)
+    == ["the old reader puts point 4 at 97.002 200.000 49.700"]
+  expect messages_after(reading => reading.outlines[0].numbers.truncate(2))
+    == ["the old reader has P1 with points [1, 2] in place of P1 from point 1"]
 }
 
 // The triangle's area is 12 m2, and the way around it along the grid's axes is 20 m.

@@ -547,3 +547,61 @@ test "--json marks a line, and gives any length before its points" with scenario
     expect output.contains(`"kind":"pit","closed":false,"points":[`)
   })
 }
+
+test "a job with lines can be clean, and the old reader agrees" with scenarios {
+  input = """
+    JOB,Lines
+    CTL,A,100.000,200.000,50.000
+    CTL,B,100.000,250.000,50.000
+    STN,A,1.500,B,0.0000
+    POLE,1.800
+    PT,1,45.0000,90.0000,2.828,W1 ST
+    PT,2,45.0000,90.0000,4.243,P1 ST
+    PT,3,14.0362,90.0000,8.246,W1
+    PT,4,36.8699,90.0000,5.000,P1
+    PT,5,51.3402,90.0000,12.806,w01 en
+    PT,6,45.0000,90.0000,5.657,P1 CL
+    PT,7,68.1986,90.0000,5.385,W1 ST
+    PT,8,63.4349,90.0000,6.708,W1
+    PT,9,74.0546,90.0000,7.280,W1
+    PT,10,69.4440,90.0000,8.544,W1
+    PT,11,69.4440,90.0000,8.544,W1 EN
+    PT,12,0.0000,90.0000,3.000,T1 ST
+    PT,13,0.0000,90.0000,9.000,T1 EN
+    END
+    """
+  expected = """
+    Job: Lines
+    Old reader: agrees
+
+    Recheck before backfilling: 0
+
+    Features: 4
+      W1, wall, line, length 14.000 m
+        point         east        north     level  code
+            1      102.000      202.000    49.700  W1 ST
+            3      102.000      208.000    49.700  W1
+            5      110.000      208.000    49.700  w01 en
+      P1, pit, area 0.500 m2
+        point         east        north     level  code
+            2      103.000      203.000    49.700  P1 ST
+            4      103.000      204.000    49.700  P1
+            6      104.000      204.000    49.700  P1 CL
+      W1, wall, line, length 4.243 m
+        point         east        north     level  code
+            7      105.000      202.000    49.700  W1 ST
+            8      106.000      203.000    49.700  W1
+            9      107.000      202.000    49.700  W1
+           10      108.000      203.000    49.700  W1
+           11      108.000      203.000    49.700  W1 EN
+      T1, trench edge, line, length 6.000 m
+        point         east        north     level  code
+           12      100.000      203.000    49.700  T1 ST
+           13      100.000      209.000    49.700  T1 EN
+
+    Standing alone: 0
+
+    Canceled: 0
+    """
+  expect_report(input, expected, exit_code: 0)
+}

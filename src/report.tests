@@ -14,7 +14,7 @@ fn expected_rows(points: [Point]) -> List<Text> {
 }
 
 fn expected_extent(feature: Feature) -> Text {
-  is_line = feature.outline.points.last()?.code == "W1 EN"
+  is_line = feature.outline.points.last()?.code is some("W1 EN" | "T2 EN")
   lack = if is_line { "line, no length" } else { "no area" }
   match feature.extent {
     :length(length) => "line, length {length} m"

@@ -20,6 +20,7 @@ pub type Step =
   | shot(direction: Small, Typed)
   | no_reading(Typed)
   | triangle(direction: Small)
+  | line(direction: Small)
   | pole(Small)
   | move(is_at_a: Bool)
   | correction(first: Small, last: Small, pole: Small)
@@ -45,6 +46,9 @@ pub fn job_text(steps: [Step], has_end: Bool = true) -> Text {
       :triangle(direction) => for corner, code in ["T2 ST", "T2", "T2 CL"] {
         add_shot(edit text, edit count, direction + corner, code)
       }
+      :line(direction) => for corner, code in ["T2 ST", "T2", "T2 EN"] {
+        add_shot(edit text, edit count, direction + corner, code)
+      }
       :pole(height) => text.add("POLE,{sign(height)}1.{height}\n")
       :move(is_at_a) => text.add(if is_at_a { "STN,A,1.5,B,0\n" } else { "STN,B,1.6,A,90\n" })
       :correction(first, last, height) => {
@@ -60,7 +64,7 @@ pub fn job_text(steps: [Step], has_end: Bool = true) -> Text {
 
 // Keeps only the steps that leave a job clean.
 pub fn clean_job_text(steps: [Step]) -> Text {
-  job_text(steps.filter(step => step is :triangle(_) | :shot(_, :find) | :blank))
+  job_text(steps.filter(step => step is :triangle(_) | :line(_) | :shot(_, :find) | :blank))
 }
 
 // Half of the poles are upside down.

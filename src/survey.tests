@@ -1,7 +1,7 @@
 import ./sample_jobs { Step, Steps, job_text }
 
 table shots_in(step: Step) -> Int {
-  :triangle(_)                  => 3
+  :triangle(_) or :line(_)      => 3
   :shot(_, _) or :no_reading(_) => 1
   else                          => 0
 }
