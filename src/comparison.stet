@@ -13,6 +13,7 @@ pub table Complication | text: Str {
   moved                | "the instrument was moved"
   new_pole             | "the pole height was changed"
   corrected            | "a height was corrected"
+  recoded              | "a code was corrected"
   canceled             | "points were canceled"
   doubtful             | "there's something to recheck"
 }
@@ -23,6 +24,7 @@ spec fn is_clean(job: Job, survey: Survey) -> Bool {
   survey.canceled.is_empty()
     and survey.to_recheck.is_empty()
     and every record in job.records { record is not :correction(_) }
+    and every record in job.records { record is not :recoding(_, _) }
     and every record in job.records {
       every other in job.records { not is_change(record, other) }
     }
@@ -123,6 +125,7 @@ fn complication(job: Job, survey: Survey) -> Complication? {
   if job.setups.size > 1 { return :moved }
   if job.pole_heights.size > 1 { return :new_pole }
   if job.has_height_corrections { return :corrected }
+  if job.has_code_corrections { return :recoded }
   if not survey.canceled.is_empty() { return :canceled }
   if not survey.to_recheck.is_empty() { return :doubtful }
   none

@@ -10,7 +10,7 @@ import ./units { Meters, PoleHeight }
 // The pole's height is kept apart from the prism's place, so that it can be corrected later.
 pub data Point {
   number: Size,
-  code: Text,
+  code: Text,  // with any correction
   prism: Prism,
   pole: PoleHeight,
   has_zero_distance: Bool = false,  // which is what the instrument writes if it gets no reading
@@ -27,6 +27,7 @@ pub type Job {
   pub readonly setups: Set<Setup> = Set(),
   pub readonly pole_heights: Set<PoleHeight> = Set(),
   pub readonly has_height_corrections: Bool = false,
+  pub readonly has_code_corrections: Bool = false,
   pub readonly records: ProofOnly<List<Record>> = proof_only([]),  // all that have been read
   has_ended: Bool = false,
   indexes: SortedMap<Int, Size> = SortedMap.new(),  // where each number is in `points`
@@ -38,6 +39,7 @@ pub type Job {
   claim every setup: Setup { @setups.has(setup) == @records.has(:setup(setup)) }
   claim every height: PoleHeight { @pole_heights.has(height) == @records.has(:pole(height)) }
   claim @has_height_corrections == @records.any(record => record is :correction(_))
+  claim @has_code_corrections == @records.any(record => record is :recoding(_, _))
   // `indexes` has every point, and nothing else.
   claim @indexes.is_valid()
   claim every at, point in @points { @indexes.get(point.number) is some(index) and index == at }
@@ -76,14 +78,14 @@ spec fn shot_indexes(found: [Record]) -> [Int] {
 }
 
 // The shot at `at` is placed from the records before it. Those after it can only correct its pole
-// height, which moves nothing but its level, or delete it.
+// height, which moves nothing but its level, correct its code, which moves nothing, or delete it.
 spec fn is_as_recorded(point: Point, found: [Record], at: Int) -> Bool {
   opaque
 
   some(:shot(shot)) = found.get(at) else return false
   (earlier, later) = (found[..at], found[at + 1..])
   point.number == shot.number
-    and point.code == shot.code
+    and point.code == (latest_code(later, shot.number) else shot.code)
     and point.has_zero_distance == (shot.distance == 0)
     and latest_instrument(earlier) is some(standing)
     and standing.locate(shot) == point.prism
@@ -106,6 +108,13 @@ spec fn latest_correction(found: [Record], number: Int) -> PoleHeight? {
   }
 }
 
+spec fn latest_code(found: [Record], number: Int) -> Text? {
+  match try found.last() {
+    :recoding(named, code) if named == number => code
+    else => latest_code(found[..found.size - 1], number)
+  }
+}
+
 spec fn latest_instrument(found: [Record]) -> Instrument? {
   last = try found.last()
   earlier = found[..found.size - 1]
@@ -122,7 +131,7 @@ spec fn latest_control(found: [Record], name: Text) -> Control? {
 }
 
 pub fn Job.parse(text: Str) -> Job {
-  // No line is skipped, and every point has the place and the level that the whole job gives it.
+  // No line is skipped, and every point has the place, level and code that the whole job gives it.
   claim if succeeds {
     are_records_of(text.trim_prefix("\u{feff}").lines(), result.records)
   }
@@ -175,8 +184,9 @@ fn Job.add(edit self, record: Record, line: Int) {
   // No other record adds or removes a point.
   claim if record is not :shot(_) { @points.size == old @points.size }
 
-  // A height correction changes the pole height of the earlier points that it covers, and a
-  // deletion marks its point. Nothing else ever changes a point.
+  // A height correction changes the pole height of the earlier points that it covers, a
+  // recoding changes its point's code, and a deletion marks its point. Nothing else changes a
+  // point.
   claim if succeeds {
     every i in 0..old @points.size { is_updated((old @points)[i], @points[i], record) }
   }
@@ -226,6 +236,10 @@ fn Job.add(edit self, record: Record, line: Int) {
       @has_height_corrections = true
     }
     :deletion(number) => @delete(number, line)
+    :recoding(number, code) => {
+      @recode(number, code, line)
+      @has_code_corrections = true
+    }
     :end => @has_ended = true
   }
 
@@ -248,6 +262,7 @@ spec fn is_updated(before: Point, after: Point, record: Record) -> Bool {
       after == Point { ..before, pole: correction.pole }
     }
     :deletion(number) if number == before.number => after == Point { ..before, is_deleted: true }
+    :recoding(number, code) if number == before.number => after == Point { ..before, code }
     else => after == before
   }
 }
@@ -310,4 +325,9 @@ fn Job.indexes_between(self, first: Size, last: Size) -> List<Size> {
 fn Job.delete(edit self, number: Size, line: Int) {
   index = @indexes.get(number) else return @to_recheck.push(:nothing_to_delete(line, number))
   @points[index].is_deleted = true
+}
+
+fn Job.recode(edit self, number: Size, code: Str, line: Int) {
+  index = @indexes.get(number) else return @to_recheck.push(:nothing_to_recode(line, number))
+  @points[index].code = code
 }

@@ -111,6 +111,12 @@ test "a deletion marks only a point that was already shot" {
   expect messages(records) == ["line 10: point 3 wasn't deleted, since it hadn't been shot"]
 }
 
+test "the latest CODE for a point wins, and none reaches a point that's shot after it" {
+  records = shots([1, 2]) + "CODE,1,W1\nCODE,3,P1\nCODE,1,T1\n" + shots([3]) + "END"
+  expect Job.parse(set_up + records).points.map(point => copy point.code) == ["T1", "", ""]
+  expect messages(records) == ["line 10: point 3 wasn't recoded, since it hadn't been shot"]
+}
+
 test "a job with no END may have been cut short" {
   expect messages(shots([1])) == ["there's no END record, so the file may have been cut short"]
 }

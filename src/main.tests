@@ -605,3 +605,23 @@ test "a job with lines can be clean, and the old reader agrees" with scenarios {
     """
   expect_report(input, expected, exit_code: 0)
 }
+
+test "a CODE with a comma in its code refuses the job" with scenarios {
+  input = """
+    JOB,A comma
+    CTL,A,100.000,200.000,50.000
+    CTL,B,100.000,250.000,50.000
+    STN,A,1.500,B,0.0000
+    POLE,1.800
+    PT,1,0.0000,90.0000,2.000,W1 ST
+    PT,2,0.0000,90.0000,4.000,W1
+    CODE,2,W1,EN
+    END
+    """
+  with_tool(() => {
+    expect run_command("", input: "{input}\n") == CommandResult {
+      exit_code: 2,
+      stderr: "survey: line 8: expected CODE,number,code, but found \"CODE,2,W1,EN\"\n",
+    }
+  })
+}

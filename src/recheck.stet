@@ -6,6 +6,7 @@ import ./records { HeightCorrection }
 pub type Item =
   | doubtful_correction(line: Int, HeightCorrection)
   | nothing_to_delete(line: Int, number: Size)
+  | nothing_to_recode(line: Int, number: Size)
   | no_end_record
   | zero_distance(number: Size)
   | unknown_code(number: Size, code: Text)
@@ -23,6 +24,9 @@ pub fn Item.message(self) -> Text {
     }
     :nothing_to_delete(line, number) => {
       "line {line}: point {number} wasn't deleted, since it hadn't been shot"
+    }
+    :nothing_to_recode(line, number) => {
+      "line {line}: point {number} wasn't recoded, since it hadn't been shot"
     }
     :no_end_record => "there's no END record, so the file may have been cut short"
     :zero_distance(number) => "point {number} has a distance of 0, so it may have had no reading"

@@ -14,6 +14,7 @@ pub type Record =
   | shot(Shot)
   | correction(HeightCorrection)
   | deletion(number: Size)
+  | recoding(number: Size, code: Text)
   | end
 
 // Says why a record can't be used.
@@ -46,6 +47,7 @@ pub fn parse(line: Str) -> Record {
       pole: pole_height(height),
     })
     ["DEL", number] => :deletion(point_number(number))
+    ["CODE", number, code] => :recoding(point_number(number), code)
     ["END"] => :end
     else => fail expected(layout(fields[0]), line)
   }
@@ -59,8 +61,9 @@ table layout(kind: Str) -> Str {
   "PT"   => "PT,number,horizontal,zenith,distance,code"
   "FIX"  => "FIX,first,last,height"
   "DEL"  => "DEL,number"
+  "CODE" => "CODE,number,code"
   "END"  => "END"
-  else   => "JOB, CTL, STN, POLE, PT, FIX, DEL or END"
+  else   => "JOB, CTL, STN, POLE, PT, FIX, DEL, CODE or END"
 }
 
 fn expected(wanted: Str, found: Str) -> BadRecord {

@@ -15,12 +15,20 @@ test "each kind of record is read" {
 
   expect parse("FIX,3,5,2") == :correction(HeightCorrection { first: 3, last: 5, pole: 2 })
   expect parse("DEL,7") == :deletion(7)
+  expect parse("CODE, 7, W1 EN ") == :recoding(7, "W1 EN") and parse("CODE,7,") == :recoding(7, "")
   expect parse("END") == :end
 }
 
 test "a record with the wrong fields is refused with its layout" {
   expect parse("POLE,1,8") fails BadRecord { reason: `expected POLE,height, but found "POLE,1,8"` }
   expect parse(each("", "JOB", "PT,1,0,90,4", "END,", "POINT,1")) fails BadRecord { .. }
+}
+
+test "a malformed CODE is refused" {
+  expect parse("CODE,2") fails BadRecord { reason: `expected CODE,number,code, but found "CODE,2"` }
+  expect parse(
+    each("CODE", "CODE,,W1", "CODE,-1,W1", "CODE,W1,2", "CODE,2,W1,EN")
+  ) fails BadRecord { .. }
 }
 
 test "two records that ran together are refused" {

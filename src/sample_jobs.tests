@@ -25,6 +25,7 @@ pub type Step =
   | move(is_at_a: Bool)
   | correction(first: Small, last: Small, pole: Small)
   | deletion(Small)
+  | recoding(number: Small, Typed)
   | blank
 
 pub type Steps = List<Step> where it.size <= 24
@@ -55,6 +56,7 @@ pub fn job_text(steps: [Step], has_end: Bool = true) -> Text {
         text.add("FIX,{first},{last},{sign(height)}2.{height}\n")
       }
       :deletion(number) => text.add("DEL,{number}\n")
+      :recoding(number, typed) => text.add("CODE,{number},{typed.text}\n")
       :blank => text.add(" \r\n")
     }
   }

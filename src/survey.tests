@@ -6,8 +6,8 @@ table shots_in(step: Step) -> Int {
   else                          => 0
 }
 
-// The line numbers of the corrections and deletions that name a point which hasn't been shot, or a
-// backward range.
+// The line numbers of the corrections, deletions and recodings that name a point which hasn't been
+// shot, or a backward range.
 fn doubtful_lines(steps: [Step]) -> List<Int> {
   var found = List<Int>(), shot_count = 0, line = 5
   for step in steps {
@@ -16,7 +16,7 @@ fn doubtful_lines(steps: [Step]) -> List<Int> {
     line += max(new_shots, 1)
     is_doubtful = match step {
       :correction(first, last, _) => not (1 <= first <= last <= shot_count)
-      :deletion(number) => not (1 <= number <= shot_count)
+      :deletion(number) | :recoding(number, _) => not (1 <= number <= shot_count)
       else => false
     }
 
@@ -33,7 +33,8 @@ test "a valid job is accepted, and just its doubtful records are to be rechecked
 ) {
   listed = Survey(Job.parse(job_text(steps, has_end))).to_recheck
   lines = listed.filter_map(item => match item {
-    :doubtful_correction(line, _) | :nothing_to_delete(line, _) => some(line)
+    :doubtful_correction(line, _) | :nothing_to_delete(line, _) | :nothing_to_recode(line, _) =>
+      some(line)
     else => none
   })
 
@@ -58,14 +59,14 @@ test "just the shots with no reading that aren't deleted are listed, in order" (
 }
 
 table place_on_list(item: recheck.Item) -> Int {
-  :doubtful_correction(_, _) or :nothing_to_delete(_, _) => 1
-  :no_end_record                                         => 2
-  :zero_distance(_)                                      => 3
-  :unknown_code(_, _)                                    => 4
-  :nothing_to_cancel(_, _) or :no_start(_)               => 5
-  :deleted_start(_, _)                                   => 6
-  :flawed_outline(_, _)                                  => 7
-  :old_reader(_)                                         => 8
+  :doubtful_correction(_, _) or :nothing_to_delete(_, _) or :nothing_to_recode(_, _) => 1
+  :no_end_record                           => 2
+  :zero_distance(_)                        => 3
+  :unknown_code(_, _)                      => 4
+  :nothing_to_cancel(_, _) or :no_start(_) => 5
+  :deleted_start(_, _)                     => 6
+  :flawed_outline(_, _)                    => 7
+  :old_reader(_)                           => 8
 }
 
 // `due` is what's to be rechecked if the outline takes another point.
@@ -115,4 +116,35 @@ test "just the doubtful codes and the flawed outlines are to be rechecked" (step
 
   expected += parsed.to_recheck.map(item => item.message())
   expect survey.to_recheck.map(item => item.message()).sorted() == expected.sorted()
+}
+
+// Moves each CODE's code to its shot, if that came earlier, and leaves a blank line in its place.
+fn as_if_typed(text: Str) -> Text {
+  var lines = text.lines().map(line => "{line}")
+  for at, line in text.lines() {
+    ["CODE", number, code] = line.split(',').list() else continue
+    lines[at] = ""
+    for edit shot in lines[..at] {
+      if shot.starts_with("PT,{number},") { shot = "{shot.cut_last(',').0},{code}" }
+    }
+  }
+
+  lines.join("\n")
+}
+
+test "correcting a code gives the same survey as typing it at the shot" (steps: Steps) {
+  text = job_text(steps)
+  corrected = Survey(Job.parse(text))
+  typed = Survey(Job.parse(as_if_typed(text)))
+  expect corrected.features == typed.features
+  expect corrected.alone == typed.alone and corrected.canceled == typed.canceled
+  expect corrected.to_recheck.filter(item => item is not :nothing_to_recode(_, _))
+    == typed.to_recheck
+}
+
+test "correcting a code changes nothing else about a point" (steps: Steps) {
+  corrected = Job.parse(job_text(steps)).points
+  uncorrected = Job.parse(job_text(steps.filter(step => step is not :recoding(_, _)))).points
+  expect corrected.map(point => Point { ..point, code: "" })
+    == uncorrected.map(point => Point { ..point, code: "" })
 }
