@@ -2,7 +2,7 @@
 import json { Json }
 import ./comparison { Comparison }
 import ./features { Feature }
-import ./job { Point }
+import ./job { Point, TypedCodes }
 import ./survey { Survey }
 import ./units { Meters, SquareMeters }
 
@@ -25,25 +25,27 @@ data FeatureEntry {
   points: List<PointEntry>,
 }
 
-data PointEntry { number: Int, east: Meters, north: Meters, level: Meters, code: Text }
+data PointEntry { number: Int, east: Meters, north: Meters, level: Meters, code: Text, was: Text? }
 
-spec fn shows_points(entries: [PointEntry], points: [Point]) -> Bool {
-  entries.size == points.size and every at, entry in entries { shows_point(entry, points[at]) }
+spec fn shows_points(entries: [PointEntry], points: [Point], typed_codes: TypedCodes) -> Bool {
+  entries.size == points.size
+    and every at, entry in entries { shows_point(entry, points[at], typed_codes) }
 }
 
-spec fn shows_point(entry: PointEntry, point: Point) -> Bool {
+spec fn shows_point(entry: PointEntry, point: Point, typed_codes: TypedCodes) -> Bool {
   entry.number == point.number
     and entry.east == point.prism.position.east
     and entry.north == point.prism.position.north
     and entry.level == point.level()
     and entry.code == point.code
+    and entry.was == point.former_code(typed_codes)
 }
 
-spec fn shows_feature(entry: FeatureEntry, feature: Feature) -> Bool {
+spec fn shows_feature(entry: FeatureEntry, feature: Feature, typed_codes: TypedCodes) -> Bool {
   entry.label == feature.outline.label.text()
     and entry.kind == feature.outline.label.kind.name
     and entry.closed == feature.outline.is_closed()
-    and shows_points(entry.points, feature.outline.points)
+    and shows_points(entry.points, feature.outline.points, typed_codes)
     and entry.line == (if features.was_ended_as_line(feature.outline) { some(true) } else { none })
     and match feature.extent {
       :area(area) => entry.area == area and entry.length is none
@@ -62,8 +64,12 @@ pub fn to_json(survey: Survey, comparison: Comparison) -> Text {
 fn document(survey: Survey, comparison: Comparison) -> Document {
   // It has all of the survey's points, areas, lengths and things to recheck, each in its place.
   claim result.features.size == survey.features.size
-  claim every at, entry in result.features { shows_feature(entry, survey.features[at]) }
-  claim shows_points(result.alone, survey.alone) and shows_points(result.canceled, survey.canceled)
+  claim every at, entry in result.features {
+    shows_feature(entry, survey.features[at], survey.typed_codes)
+  }
+
+  claim shows_points(result.alone, survey.alone, survey.typed_codes)
+    and shows_points(result.canceled, survey.canceled, survey.typed_codes)
   claim result.recheck.size == survey.to_recheck.size
   claim every at, message in result.recheck { message == survey.to_recheck[at].message() }
 
@@ -71,13 +77,13 @@ fn document(survey: Survey, comparison: Comparison) -> Document {
     job: survey.name,
     old_reader: comparison.text(),
     recheck: survey.to_recheck.map(item => item.message()),
-    features: survey.features.map(feature => feature_entry(feature)),
-    alone: point_entries(survey.alone),
-    canceled: point_entries(survey.canceled),
+    features: survey.features.map(feature => feature_entry(feature, survey.typed_codes)),
+    alone: point_entries(survey.alone, survey.typed_codes),
+    canceled: point_entries(survey.canceled, survey.typed_codes),
   }
 }
 
-fn feature_entry(feature: Feature) -> FeatureEntry {
+fn feature_entry(feature: Feature, typed_codes: TypedCodes) -> FeatureEntry {
   FeatureEntry {
     label: feature.outline.label.text(),
     kind: feature.outline.label.kind.name,
@@ -85,16 +91,17 @@ fn feature_entry(feature: Feature) -> FeatureEntry {
     line: if feature.outline.is_line() { true } else { none },
     area: if feature.extent is :area(area) { area } else { none },
     length: if feature.extent is :length(length) { length } else { none },
-    points: point_entries(feature.outline.points),
+    points: point_entries(feature.outline.points, typed_codes),
   }
 }
 
-fn point_entries(points: [Point]) -> List<PointEntry> {
+fn point_entries(points: [Point], typed_codes: TypedCodes) -> List<PointEntry> {
   points.map(point => PointEntry {
     number: point.number,
     east: point.prism.position.east,
     north: point.prism.position.north,
     level: point.level(),
     code: point.code,
+    was: point.former_code(typed_codes),
   })
 }

@@ -20,9 +20,20 @@ pub data Point {
 // The level of what the pole's foot touches, which is above the prism if the pole is upside down.
 pub fn Point.level(self) -> Meters { @prism.level - @pole }
 
+// What was typed at the shot, by number, for each point that a CODE has named. It's kept out of the
+// points, so that one with a corrected code is joined just as if that had been typed.
+pub type TypedCodes = Map<Size, Text>
+
+// Returns what was typed at the point's shot, if that differs from its code.
+pub fn Point.former_code(self, typed_codes: TypedCodes) -> Text? {
+  typed = try typed_codes.get(@number)
+  if typed == @code { none } else { typed }
+}
+
 pub type Job {
   pub readonly name: Text? = none,
   pub readonly points: List<Point> = [],  // in the order that they were shot
+  pub readonly typed_codes: TypedCodes = Map(),
   pub readonly to_recheck: List<recheck.Item> = [],
   pub readonly setups: Set<Setup> = Set(),
   pub readonly pole_heights: Set<PoleHeight> = Set(),
@@ -329,5 +340,6 @@ fn Job.delete(edit self, number: Size, line: Int) {
 
 fn Job.recode(edit self, number: Size, code: Str, line: Int) {
   index = @indexes.get(number) else return @to_recheck.push(:nothing_to_recode(line, number))
+  _ = @typed_codes.get_or_insert(number, @points[index].code)
   @points[index].code = code
 }

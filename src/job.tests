@@ -117,6 +117,12 @@ test "the latest CODE for a point wins, and none reaches a point that's shot aft
   expect messages(records) == ["line 10: point 3 wasn't recoded, since it hadn't been shot"]
 }
 
+test "a point's former code is the one that was typed, if its text differs" {
+  typed = "PT,1,0,90,4,W1\nPT,2,0,90,4,W1\nPT,3,0,90,4,W1\nPT,4,0,90,4,W1\n"
+  job = Job.parse(set_up + typed + "CODE,1,P1\nCODE,1,T1\nCODE,2,P1\nCODE,2,W1\nCODE,3,w1")
+  expect job.points.map(point => point.former_code(job.typed_codes)) == ["W1", none, "W1", none]
+}
+
 test "a job with no END may have been cut short" {
   expect messages(shots([1])) == ["there's no END record, so the file may have been cut short"]
 }

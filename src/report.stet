@@ -2,7 +2,7 @@
 import printf
 import ./comparison { Comparison }
 import ./features { Feature }
-import ./job { Point }
+import ./job { Point, TypedCodes }
 import ./survey { Survey }
 
 pub fn text(survey: Survey, comparison: Comparison) -> Text {
@@ -13,13 +13,13 @@ pub fn text(survey: Survey, comparison: Comparison) -> Text {
   lines.extend(heading("Features", survey.features.size))
   for feature in survey.features {
     lines.push("  {summary(feature)}")
-    lines.extend(point_table(feature.outline.points))
+    lines.extend(point_table(feature.outline.points, survey.typed_codes))
   }
 
   lines.extend(heading("Standing alone", survey.alone.size))
-  lines.extend(point_table(survey.alone))
+  lines.extend(point_table(survey.alone, survey.typed_codes))
   lines.extend(heading("Canceled", survey.canceled.size))
-  lines.extend(point_table(survey.canceled))
+  lines.extend(point_table(survey.canceled, survey.typed_codes))
 
   // Names and codes come from the file, and mustn't be able to drive the terminal.
   lines.map(line => printf.replace_control_chars(line) + "\n").join("")
@@ -39,12 +39,14 @@ fn summary(feature: Feature) -> Text {
   "{label.text()}, {label.kind.title}, {extent}"
 }
 
-fn point_table(points: [Point]) -> List<Text> {
+fn point_table(points: [Point], typed_codes: TypedCodes) -> List<Text> {
   if points.is_empty() { return [] }
   var rows: List<Text> = [row("point", "east", "north", "level", "code")]
   for point in points {
     place = point.prism.position
-    code = if point.is_deleted { "{point.code} (deleted)" } else { point.code }
+    var code = point.code
+    if point.former_code(typed_codes) is some(former) { code.add(" (was \"{former}\")") }
+    if point.is_deleted { code.add(" (deleted)") }
     rows.push(row("{point.number}", "{place.east}", "{place.north}", "{point.level()}", code))
   }
 

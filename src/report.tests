@@ -1,12 +1,15 @@
 import ./job { Job }
 import ./sample_jobs { Steps, job_text }
 
-fn expected_rows(points: [Point]) -> List<Text> {
+// `uncorrected` has the points of the same job without its CODE records.
+fn expected_rows(points: [Point], uncorrected: [Point]) -> List<Text> {
   var rows = List<Text>()
   if not points.is_empty() { rows.push("point east north level code") }
   for point in points {
     place = "{point.prism.position.east} {point.prism.position.north}"
-    note = if point.is_deleted { " (deleted)" } else { "" }
+    typed = uncorrected[point.number - 1].code
+    was = if typed == point.code { "" } else { " (was \"{typed}\")" }
+    note = if point.is_deleted { "{was} (deleted)" } else { was }
     rows.push("{point.number} {place} {point.prism.level - point.pole} {point.code}{note}")
   }
 
@@ -32,6 +35,7 @@ fn expected_extent(feature: Feature) -> Text {
 // The columns' widths are left to examples/mill-lane.txt.
 test "the report shows all of a survey, each part under its heading" (steps: Steps) {
   survey = Survey(Job.parse(job_text(steps)))
+  uncorrected = Job.parse(job_text(steps.filter(step => step is not :recoding(_, _)))).points
   var expected: List<Text> = ["Job: Sample", "Old reader: failed"]
   expected.push("Recheck before backfilling: {survey.to_recheck.size}")
   for item in survey.to_recheck { expected.push(item.message()) }
@@ -39,11 +43,11 @@ test "the report shows all of a survey, each part under its heading" (steps: Ste
   for feature in survey.features {
     label = feature.outline.label
     expected.push("{label.text()}, {label.kind.title}, {expected_extent(feature)}")
-    expected.extend(expected_rows(feature.outline.points))
+    expected.extend(expected_rows(feature.outline.points, uncorrected))
   }
 
-  expected += ["Standing alone: {survey.alone.size}"] + expected_rows(survey.alone)
-  expected += ["Canceled: {survey.canceled.size}"] + expected_rows(survey.canceled)
+  expected += ["Standing alone: {survey.alone.size}"] + expected_rows(survey.alone, uncorrected)
+  expected += ["Canceled: {survey.canceled.size}"] + expected_rows(survey.canceled, uncorrected)
 
   lines = text(survey, :failed("oops")).lines().filter(line => not line.is_blank())
   expect lines.map(line => line.words().list().join(" ")) == expected

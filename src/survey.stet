@@ -1,6 +1,6 @@
 // All that's been worked out from a job, ready to print.
 import ./features { Feature }
-import ./job { Job, Point }
+import ./job { Job, Point, TypedCodes }
 import ./outlines { times_in }
 import ./recheck
 
@@ -9,6 +9,7 @@ pub data Survey {
   features: List<Feature>,
   alone: List<Point>,
   canceled: List<Point>,
+  typed_codes: TypedCodes,
   to_recheck: List<recheck.Item>,
 }
 
@@ -67,6 +68,7 @@ pub fn Survey.new(job: Job) -> Survey {
     features: measured,
     alone: assembly.alone,
     canceled: assembly.canceled,
+    typed_codes: job.typed_codes,
     to_recheck,
   }
 }
