@@ -9,11 +9,12 @@ A job is a text file with one record to a line. Lengths are in meters, angles in
     PT,number,horizontal,zenith,distance,code    a shot
     FIX,first,last,height                        those shots were really taken with this pole height
     DEL,number                                   that shot was a mistake
+    CODE,number,code                             that shot really had this code
     END
 
 The writer kept up with the field teams, but the reader didn't. It uses a job's first setup and
-first pole height throughout, skips FIX and DEL, doesn't know the cancel code, and gives an area to
-any outline that was closed, even one that crosses itself.
+first pole height throughout, skips FIX, DEL and CODE, doesn't know the cancel code or the end code,
+and gives an area to any outline that was closed, even one that crosses itself.
 """
 
 import math
@@ -49,6 +50,9 @@ class Writer:
 
     def delete(self, number):
         self._record("DEL", number)
+
+    def correct_code(self, number, code):
+        self._record("CODE", number, code)
 
     def end(self):
         self._record("END")

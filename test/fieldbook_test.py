@@ -26,6 +26,8 @@ class WriterTest(unittest.TestCase):
         self.assertEqual(job.shot(-0.00001, 90, 4, "FIND bronze coin"), 1)
         job.correct_pole(1, 1, 2)
         job.delete(1)
+        job.correct_code(1, "W1 EN")
+        job.correct_code(1, "")
         job.end()
         self.assertEqual(
             job.stream.getvalue().splitlines(),
@@ -38,6 +40,8 @@ class WriterTest(unittest.TestCase):
                 "PT,1,0.0000,90.0000,4.000,FIND bronze coin",
                 "FIX,1,1,2.000",
                 "DEL,1",
+                "CODE,1,W1 EN",
+                "CODE,1,",
                 "END",
             ],
         )
@@ -46,6 +50,7 @@ class WriterTest(unittest.TestCase):
         self.assertRaises(ValueError, start_job().control, "A,B", 0, 0, 0)
         self.assertRaises(ValueError, start_job().shot, 0, 90, 1, "FIND coin, bronze")
         self.assertRaises(ValueError, start_job().shot, 0, 90, 1, "FIND\nDEL,1")
+        self.assertRaises(ValueError, start_job().correct_code, 1, "W1,EN")
 
 
 class ReaderTest(unittest.TestCase):
@@ -73,6 +78,7 @@ class ReaderTest(unittest.TestCase):
         job.shot(0, 90, 4, "LEVEL")
         job.correct_pole(1, 1, 2)
         job.delete(1)
+        job.correct_code(1, "W1 ST")
         self.assertEqual(fieldbook.read(job.stream.getvalue()), ({1: (100, 204, 49.7)}, []))
 
 

@@ -6,6 +6,7 @@ don't depend on either reader.
 """
 
 import collections
+import decimal
 import io
 import json
 import math
@@ -33,7 +34,7 @@ class Crew:
     def __init__(self, rng, is_careful):
         self.rng, self.is_careful = rng, is_careful
         self.job = fieldbook.Writer(io.StringIO(), "Made up")
-        self.places, self.canceled = {}, []
+        self.places, self.canceled, self.slips = {}, [], {}
         for name, place in CONTROLS.items():
             self.job.control(name, *place)
         self.move()
@@ -69,7 +70,11 @@ class Crew:
             self.canceled.append(self.record(east + 5, north, code, self.pole))
             self.job.delete(self.canceled[-1])
         real_pole = self.either_way_up(4.5) if self.sometimes() else self.pole
-        number = self.record(east, north, code, real_pole)
+        typed = self.rng.choice(["", "W0 X", "P1 CL"]) if self.sometimes() else code
+        number = self.record(east, north, typed, real_pole)
+        if typed != code:
+            self.job.correct_code(number, code)
+            self.slips[number] = typed
         if real_pole != self.pole:
             self.job.correct_pole(number, number, real_pole)
         return number
@@ -84,18 +89,16 @@ class Crew:
         return number
 
 
-def trace(crew, label, corner_count, features):
+def trace(crew, label, corner_count, fates, features):
     """Shoots a regular polygon, and yields after each point so that others can come between."""
-    fate = "good"
-    if not crew.is_careful:
-        fate = crew.rng.choice(["good", "good", "crossed", "open", "canceled"])
+    fate = crew.rng.choice([each for each in fates if not (label[0] == "P" and "line" in each)])
     east, north = EAST + crew.rng.uniform(0, 100), NORTH + crew.rng.uniform(0, 100)
     radius = crew.rng.uniform(1, 5) if corner_count < 100 else 100
     step = math.tau / corner_count
     angles = [index * step for index in range(corner_count)]
-    if fate == "crossed":
+    if "crossed" in fate:
         angles[1], angles[2] = angles[2], angles[1]
-    ending = {"open": "", "canceled": " X"}.get(fate, " CL")
+    ending = {"open": "", "canceled": " X", "line": " EN", "crossed line": " EN"}.get(fate, " CL")
     numbers = []
     for angle, suffix in zip(angles, [" ST", *[""] * (corner_count - 2), ending]):
         place = (east + radius * math.cos(angle), north + radius * math.sin(angle))
@@ -105,17 +108,28 @@ def trace(crew, label, corner_count, features):
         crew.canceled += numbers
     else:
         area = corner_count * radius**2 * math.sin(step) / 2 if fate == "good" else None
-        features.append((numbers, label, area, math.tau * radius))
+        length = (corner_count - 1) * 2 * radius * math.sin(step / 2) if fate == "line" else None
+        features.append((numbers, label, area, length, math.tau * radius))
 
 
-def check_site(seed, corner_counts, is_careful):
+def exact_length(points):
+    """Adds up the edges between the printed corners to 28 digits, and then rounds."""
+    corners = [(round(point["east"] * 1000), round(point["north"] * 1000)) for point in points]
+    edges = [(x2 - x1, y2 - y1) for (x1, y1), (x2, y2) in zip(corners, corners[1:])]
+    return round(sum(decimal.Decimal(x * x + y * y).sqrt() for x, y in edges)) / 1000
+
+
+def check_site(seed, corner_counts, is_careful, fates=("good", "line")):
+    if not is_careful:
+        fates += ("good", "crossed", "crossed line", "open", "canceled")
     crew = Crew(random.Random(seed), is_careful)
     features, finds, in_progress = [], [], []
     waiting = collections.deque(enumerate(corner_counts))
     while waiting or in_progress:
         if waiting and len(in_progress) < 5:
             index, corner_count = waiting.popleft()
-            in_progress.append(trace(crew, f"{'WPT'[index % 3]}{index}", corner_count, features))
+            label = f"{'WPT'[index % 3]}{index}"
+            in_progress.append(trace(crew, label, corner_count, fates, features))
             finds.append(crew.shoot(EAST + index % 100, NORTH, "FIND sherd"))
         outline = crew.rng.choice(in_progress)
         if not next(outline, False):
@@ -124,10 +138,10 @@ def check_site(seed, corner_counts, is_careful):
 
     command = [os.environ["PROGRAM"], "--json"]
     run = subprocess.run(command, input=crew.job.stream.getvalue(), capture_output=True, text=True)
-    without_area = sum(area is None for _, _, area, _ in features)
-    assert run.returncode == (1 if without_area else 0), (seed, run.returncode, run.stderr)
+    flawed = sum(area is None and length is None for _, _, area, length, _ in features)
+    assert run.returncode == (1 if flawed else 0), (seed, run.returncode, run.stderr)
     survey = json.loads(run.stdout)
-    assert len(survey["recheck"]) == without_area, (seed, survey["recheck"])
+    assert len(survey["recheck"]) == flawed, (seed, survey["recheck"])
     assert (survey["old_reader"] == "agrees") == is_careful, (seed, survey["old_reader"])
 
     def check_points(points, numbers):
@@ -136,14 +150,19 @@ def check_site(seed, corner_counts, is_careful):
             place = (point["east"], point["north"], point["level"])
             # The records and the results are each rounded, to millimeters and to 0.0001 degrees.
             assert math.dist(place, crew.places[point["number"]]) < 0.002, (seed, point)
+            assert point.get("was") == crew.slips.get(point["number"]), (seed, point)
 
     check_points(survey["alone"], finds)
     check_points(survey["canceled"], sorted(crew.canceled))
     for found, expected in zip(survey["features"], sorted(features), strict=True):
-        numbers, label, area, perimeter = expected
+        numbers, label, area, length, perimeter = expected
         check_points(found["points"], numbers)
         assert found["label"] == label and ("area" in found) == (area is not None), (seed, found)
         assert area is None or abs(found["area"] - area) < 0.002 * perimeter, (seed, found, area)
+        assert ("length" in found) == (length is not None), (seed, found)
+        if length is not None:
+            assert abs(found["length"] - length) < 0.002 * len(numbers), (seed, found, length)
+            assert found["length"] == exact_length(found["points"]), (seed, found)
 
 
 for seed in range(10):
@@ -153,4 +172,5 @@ for seed in range(10):
 # Each of these is far more than a season's work: 100,000 points, and an outline of 10,000.
 check_site(10, [9] * 10_000, is_careful=True)
 check_site(11, [9] * 10_000, is_careful=False)
-check_site(12, [10_000], is_careful=True)
+check_site(12, [10_000], is_careful=True, fates=("good",))
+check_site(13, [10_000], is_careful=True, fates=("line",))

@@ -32,10 +32,14 @@ for records in [
     SHOT + "DEL,{before_next}\n",
     SHOT + "FIX,{n},{n},1\n",
     SHOT + "FIX,{n},{before_next},1\n",
+    SHOT + "CODE,{n},LEVEL\n",
+    SHOT + "CODE,{before_next},LEVEL\n",
     SHOT + "CTL,C{n},5,5,0\nSTN,C{n},2,B,0\nPOLE,1\n",
     "PT,{n},0,90,4,W{n} ST\n",
     "PT,{n},0,90,4,W1\n",
     "PT,{n},0,90,4,W1 CL\n",
+    "PT,{n},0,90,4,W1 EN\n",
+    "PT,{n},0,90,4,W1 ST\nPT,{before_next},0,90,5,W1 EN\n",
     "PT,{n},0,90,4,W1 X\n",
     "PT,{n},0,90,4,W1\nPT,{before_next},0,90,4,W1 ST\nDEL,{before_next}\n",
     "PT,{n},0,90,4,W{n} ST\nPT,{before_next},0,90,4,W{n} ST\nDEL,{before_next}\n",
