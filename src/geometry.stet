@@ -195,7 +195,7 @@ pub fn find_crossing(ring: [Position]) -> (Size, Size)? {
 // Whether the edge from b to c runs back over the one from a to b. The shorter then ends on the
 // longer.
 fn runs_back(a: Position, b: Position, c: Position) -> Bool {
-  claim result == share_more_than_a_corner(a, b, c)
+  claim result == share_more_than_a_corner(a, b, c) by { shorter_ends_on_the_longer(a, b, c) }
 
   a != b and b != c and (edges_meet(a, b, c, c) or edges_meet(b, c, a, a))
 }

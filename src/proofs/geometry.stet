@@ -241,3 +241,37 @@ proof fn end_is_on_its_edge(a: Position, b: Position, p: Position, c: Position, 
     prove coincide(c, d, a, b, Fractions { s: end, t: at.s, n: at.n })
   }
 }
+
+proof fn shorter_ends_on_the_longer(a: Position, b: Position, c: Position) {
+  spec one_ends_on_the_other = share_a_point(a, b, c, c) or share_a_point(b, c, a, a)
+  claim share_more_than_a_corner(a, b, c) == (a != b and b != c and one_ends_on_the_other)
+
+  if a != b {
+    // If c is on the first edge, or a is on the second, then that's a second common point.
+    prove every at: Fractions {
+      if b != c and coincide(a, b, c, c, at) { share_more_than_a_corner(a, b, c) }
+    } by {
+      prove at.s < at.n
+      prove coincide(a, b, b, c, Fractions { ..at, t: at.n })
+    }
+
+    prove every at: Fractions {
+      if coincide(b, c, a, a, at) { share_more_than_a_corner(a, b, c) }
+    } by {
+      prove coincide(a, b, b, c, Fractions { s: 0, t: at.s, n: at.n })
+    }
+
+    // The common point is (n - s)/n of the way from b to a, and t/n of the way from b to c, so
+    // those give the ratio of the edges' lengths.
+    prove every at: Fractions {
+      if coincide(a, b, b, c, at) and at.s < at.n { b != c and one_ends_on_the_other }
+    } by {
+      spec back = at.n - at.s
+      if back <= at.t {
+        prove coincide(a, b, c, c, Fractions { s: at.t - back, t: 0, n: at.t })
+      } else {
+        prove coincide(b, c, a, a, Fractions { s: at.t, t: 0, n: back })
+      }
+    }
+  }
+}
