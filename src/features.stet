@@ -107,10 +107,10 @@ spec fn is_sound_line(outline: Outline) -> Bool {
     and geometry.line_never_crosses(places_of(line_corners(outline.points)))
 }
 
-// What the length is, is left to `geometry.length`, which is only tested.
+// Adding up the edges is left to `geometry.length`, which is only tested.
 spec fn is_true_of_line(extent: Extent, line: [Point]) -> Bool {
   match extent {
-    :length(_) => true
+    :length(length) => length == geometry.length(places_of(line))
     :area(_) | :flawed(:never_closed | :encloses_nothing) => false
     :flawed(:too_few_corners) => line.size < 2
     :flawed(:crosses_itself(first, second)) => any i in 0..line.size - 1 {

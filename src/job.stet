@@ -26,6 +26,9 @@ pub type TypedCodes = Map<Size, Text>
 
 // Returns what was typed at the point's shot, if that differs from its code.
 pub fn Point.former_code(self, typed_codes: TypedCodes) -> Text? {
+  claim (result else @code) == (typed_codes.get(@number) else @code)
+  claim if result is some(former) { former != @code }
+
   typed = try typed_codes.get(@number)
   if typed == @code { none } else { typed }
 }
@@ -56,6 +59,15 @@ pub type Job {
   claim every at, point in @points { @indexes.get(point.number) is some(index) and index == at }
   claim every entry in @indexes.entries() {
     entry.value < @points.size and @points[entry.value].number == entry.key
+  }
+  // What was typed at each shot is kept, however often its code is corrected.
+  claim every number, _ in @typed_codes { @indexes.has(number) }
+  claim every record in @records {
+    if record is :shot(shot) {
+      @indexes.get(shot.number) is some(at)
+        and at < @points.size
+        and (@typed_codes.get(shot.number) else @points[at].code) == shot.code
+    }
   }
 
 pub data BadLine { number: Int, reason: Text }

@@ -36,6 +36,7 @@ pub fn Survey.new(job: Job) -> Survey {
   claim result.alone == outlines.lone_points(job.points)
 
   claim every feature in result.features { features.is_measured_right(feature) }
+  claim result.typed_codes == job.typed_codes
 
   // Every feature that has neither an area nor a length is on the list to recheck.
   claim every feature in result.features {
