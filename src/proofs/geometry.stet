@@ -251,7 +251,6 @@ proof fn shorter_ends_on_the_longer(a: Position, b: Position, c: Position) {
     prove every at: Fractions {
       if b != c and coincide(a, b, c, c, at) { share_more_than_a_corner(a, b, c) }
     } by {
-      prove at.s < at.n
       prove coincide(a, b, b, c, Fractions { ..at, t: at.n })
     }
 
