@@ -28,10 +28,15 @@ decimal degrees to 4. Horizontal angles run clockwise, and a zenith angle of 90 
 | `PT,number,horizontal,zenith,distance,code` | A shot, with its slope distance |
 | `FIX,first,last,height` | The earlier shots numbered `first` to `last` really had this pole height. Later shots still go by `POLE` |
 | `DEL,number` | That shot is canceled, and its code changes no outline |
+| `CODE,number,code` | That earlier shot really had this code, which may be empty. The latest for a point wins |
 | `END` | Comes last |
 
 The instrument writes a distance of 0 when it gets no reading. Such a shot is placed at the instrument
 and joined like any other, but it's listed to recheck, whatever its code, unless a `DEL` deletes it.
+
+Every rule goes by a corrected code, as if it had been typed at the shot, so later points may join
+differently. A deleted point stays deleted. Where the text differs from what was typed, the report
+shows `W1 EN (was "W1")`, and the JSON has `"was":"W1"`.
 
 An outline's label is W (wall), P (pit) or T (trench edge) and a number. Any number may be open at once.
 
@@ -40,17 +45,23 @@ An outline's label is W (wall), P (pit) or T (trench edge) and a number. Any num
 | `P1 ST` | Starts the outline at this point |
 | `P1` | Continues it |
 | `P1 CL` | This is its last corner, which joins the first. Don't shoot the first again, since a near miss may cross it |
+| `W1 EN` | This is its last point, which doesn't join the first |
 | `P1 X` | Cancels the open outline, along with this point |
 | `FIND`, `LEVEL`, `SAMPLE` | The point stands alone. A note may follow |
+
+A wall or trench edge that ends with `EN` is a line. It gets a length on the plan, and never an area.
+If it has fewer than two corners, or crosses, touches or runs back over itself, it has no length, and
+is listed to recheck. In the JSON, a line has `"closed":false,"line":true` and then any `"length"`.
+A pit can't be a line, so one that ends with `EN` was never closed.
 
 If a pit is left open and the next one's start is deleted, the two join, and may get one area. A job
 can't say whether the code was bad or only the shot, so every deleted start that was shot between the
 first and last points of an outline with its label is listed to recheck, even if it was just a slip
-or the outline ends canceled. A deleted close or cancel isn't listed, since that's how a crew reopens
-an outline.
+or the outline ends canceled. A deleted close, end or cancel isn't listed, since that's how a crew
+reopens an outline.
 
-A job is clean if it has one setup, one pole height, no corrections, no canceled points and nothing
-to recheck. The old reader can't be trusted with any other.
+A job is clean if it has one setup, one pole height, no `FIX` or `CODE`, no canceled points and
+nothing to recheck. The old reader can't be trusted with any other.
 
 ## What's proved
 These hold for every job that's accepted. `stet prove --list-claims` prints the exact claims, and
@@ -62,10 +73,14 @@ src/proofs/ has the longer reasons.
 - Its level is the prism's, less the pole height of the last later `FIX` that covers it, or else of
   the latest `POLE` before it. So a correction, of either sign, changes only the levels of the points
   that it covers.
+- Its code is that of the last later `CODE` that names it, or else the one that was typed. A `CODE`
+  changes no position or level, and what was typed is kept.
 - A point is deleted just if a later `DEL` names it.
 - Every shot with a distance of 0 is either deleted or on the list to recheck.
 
 **Joining**
+- Joining sees only the corrected codes, and not what was typed. So the rules from here on hold for a
+  corrected code just as if it had been typed at the shot.
 - Every point is in one feature, stands alone or is listed as canceled. None is lost, listed twice
   or altered on the way.
 - Each use of a label is one feature, with just its own points in the order that they were shot. If
@@ -82,14 +97,23 @@ src/proofs/ has the longer reasons.
   exactly one place, or a close exactly on the start, are merged into one corner.
 - An outline with an area doesn't double back: no corner is on any edge but its own two.
 - The area is the shoelace formula's over all of its points, to the nearest 0.001 m2.
-- Every feature without an area is on the list to recheck, and the reason given is true. If that's a
-  crossing, the two edges that it names do meet.
+- Every feature with neither an area nor a length is on the list to recheck, and the reason given is
+  true. If that's a crossing, the two edges that it names do meet.
+
+**Lines**
+- A line never has an area, and nothing else has a length.
+- A line has a length if, and only if, it has two corners or more, and no two of its edges have a
+  point in common, other than the corner between neighbors. Shots in a row at exactly one place are
+  one corner. The length is worked out from just those corners, but that arithmetic is only tested.
+- A crossing names the earliest edge that meets a later one, and the earliest that it meets, by the
+  first shot at each corner.
 
 **The old reader**
 - It's called only for a clean job, at most once, with the job's text. A clean job is always compared
   with its answer, or else the old reader is said to have failed.
 - It's said to agree just if it has the same points, each coordinate within 1 mm once it's rounded
-  to millimeters, and the same outlines, with areas that pass a test which isn't proved.
+  to millimeters, and the same outlines, with areas that pass a test which isn't proved. For a line,
+  it must have the outline without the last point, and with no area.
 - Each point or outline that differs is an item to recheck. So is a failure, or a list of points or
   of outlines that can't be lined up with ours, which is one item.
 
@@ -97,28 +121,33 @@ src/proofs/ has the longer reasons.
 - Unless writing fails, what's printed is the report or the JSON for the text that was read. The
   exit code is then 0 if there's nothing to recheck, and otherwise 1.
 - A run that reports bad input or lost output exits with 2 or 3.
-- The JSON has each feature, point, level, area and item to recheck in its place.
+- The JSON has each feature, point, level, area, length, former code and item to recheck in its place.
 
 ## What's only tested
 The proofs take these as given, so a mistake in one would leave them true:
 - Reading the command line and the input, parsing one line into a record, and parsing a code.
 - The trigonometry that sets up the instrument and places a shot.
 - That the shoelace formula gives the area. It's checked against a count of grid points.
+- Adding up a line's edges, and rounding the sum. It's checked against 28-digit arithmetic. The
+  fractions of a millimeter are added as floats, so a sum within about a billionth of a millimeter of
+  a half could round the other way.
 - How far the old reader's area may be from ours, and the Python that calls that reader.
 - That the report outlives a crash or a hang of the old reader, and that one which works isn't said
   to fail.
 - The wording of labels and messages, and all of the text report.
 
 No proof says which jobs are refused, or that a valid one is accepted. Nor does one cover the rest of
-the list to recheck: its order, doubtful corrections and deletions, a missing `END`, which item each
-doubtful code gets, and that no other point is listed as a deleted start or for a distance of 0. The
-tests try these on examples and on generated jobs. test/site_test.py also surveys made-up sites of up
-to 100,000 points with the old writer, and checks the results against where the points really are.
+the list to recheck: its order, a doubtful `FIX`, `DEL` or `CODE`, a missing `END`, which item each
+doubtful code gets, that a line with a length isn't listed for its shape, and that no other point is
+listed as a deleted start or for a distance of 0. The tests try these on examples and on generated
+jobs, and compare generated jobs with ones whose corrected codes were typed at the shot.
+test/site_test.py also surveys made-up sites of up to 100,000 points with the old writer, and checks
+the results against where the points really are.
 
 The proofs are about runs that finish. Indexes and sums that aren't proved safe are checked as the
 program runs, and a failed check ends it with 101.
 
 A job of a million points takes about a second and 300 MB, or 2 seconds and 550 MB if every point is
-to be rechecked, or about 10 seconds if it's compared with the old reader. A `FIX` takes time for each
-point that it covers. The search for crossings tries every pair of edges, so a single outline of
-100,000 points takes about 10 seconds, or 25 if it's very jagged.
+to be rechecked or has its code corrected, or 10 to 15 seconds if it's compared with the old reader.
+A `FIX` takes time for each point that it covers. The search for crossings tries every pair of edges,
+so a single outline or line of 100,000 points takes about 10 seconds, or a minute if it's very jagged.
