@@ -1,11 +1,16 @@
 # Notes
 
 ## Open questions
-None.
+- Should a `FIX` that covers a peg's shot, and comes after its `PEG`, be listed to recheck? A peg is to
+  have its point's figures "as the report shows them", but moving it would change the levels of
+  points that the `FIX` doesn't cover, against rule 2. So the point's level is corrected, and the
+  control point and the shots taken from it keep theirs, as with a `CTL` typed at that line. Those
+  levels are then out by the correction, and nothing says so, since no such item was asked for.
 
 ## Rules that must always hold
 1. No point is lost or counted twice: each is in one feature, stands alone or is listed as canceled.
-2. A height correction, of either sign, changes only the levels of the points that it covers.
+2. A height correction, of either sign, changes only the levels of the points that it covers. It
+   never moves a control point, though a later `PEG` takes the corrected level.
 3. An outline that crosses itself or was never closed gets no area. It's on the list to recheck,
    unless it's a line with a length.
 4. Each point is placed from the setup and pole height in force when it was shot.
@@ -18,6 +23,9 @@ None.
    touch or run back over itself, and otherwise it's on the list to recheck.
 10. Correcting a code gives the same features, lone points and canceled points as typing it at the
     shot would have, and changes no position or level.
+11. Shots taken from a peg, or with a peg as the backsight, are placed just as they would be with a
+    `CTL` record of the same figures.
+12. A job with no `PEG` gets the same report and JSON as it did before there were pegs.
 
 ## Other rules
 - The record format is the one that legacy/fieldbook.py defines.
@@ -26,7 +34,12 @@ None.
 - No field may hold a comma, so that two records that have run together are refused.
 - A job is UTF-8. Coordinates, lengths and pole heights are within 40,000 km of zero. A negative
   instrument height or distance refuses the job.
-- The instrument stands only on a control point, never on a surveyed one.
+- The instrument stands only on a control point, which a `CTL` or a `PEG` makes.
+- A peg has the figures that the report would show if the job ended at its `PEG`. So repeating a `PEG`
+  after a `FIX` has changed that level refuses the job, as does a level beyond 40,000 km.
+- A shot may be a peg under several names, or if its outline is canceled, or its distance is 0.
+- Every `DEL` of a point after a `PEG` of it is one item to recheck, even if it's a repeat, the peg was
+  never used, or a `CTL` had already given that name the same figures.
 - The pole height carries over when the instrument moves.
 - Where height corrections overlap, the later one wins. One whose ends aren't both earlier points, in
   order, still corrects the earlier points in its range, and is to be rechecked.
