@@ -5,7 +5,7 @@ import sorted { SortedMap }
 import ./instrument { Instrument, Prism }
 import ./recheck
 import ./records { BadRecord, Control, HeightCorrection, Record, Setup, Shot }
-import ./units { Meters, PoleHeight }
+import ./units { Coordinate, Meters, PoleHeight }
 
 // The pole's height is kept apart from the prism's place, so that it can be corrected later.
 pub data Point {
@@ -245,6 +245,7 @@ fn Job.add(edit self, record: Record, line: Int) {
   match record {
     :job(name) => @name = name
     :control(name, control) => @add_control(name, control)
+    :peg(name, number) => @add_peg(name, number)
     :setup(setup) => {
       @instrument = @set_up(setup)
       @setups.add(setup)
@@ -296,6 +297,17 @@ fn Job.add_control(edit self, name: Str, control: Control) {
   }
 }
 
+// The figures are copied, so a later correction of the shot moves nothing that's placed from the
+// peg.
+fn Job.add_peg(edit self, name: Str, number: Size) {
+  index = @indexes.get(number) else fail bad_point(number, "hasn't been shot yet")
+  point = @points[index]
+  if point.is_deleted { fail bad_point(number, "has already been deleted") }
+  level = Coordinate.of(point.level())
+    else fail bad_point(number, "has a level more than 40000000 m from zero")
+  @add_control(name, Control { position: point.prism.position, level })
+}
+
 fn Job.control(self, name: Str) -> Control {
   @controls.get(name) else fail BadRecord { reason: "control point {name} has no CTL record yet" }
 }
@@ -306,19 +318,20 @@ fn Job.set_up(self, setup: Setup) -> Instrument {
 }
 
 fn Job.add_shot(edit self, shot: Shot) {
-  setup = @instrument else fail bad_shot(shot, "comes before any STN record")
-  pole = @pole else fail bad_shot(shot, "comes before any POLE record")
-  prism = setup.locate(shot) else fail bad_shot(shot, "lands more than 40000000 m from zero")
+  setup = @instrument else fail bad_point(shot.number, "comes before any STN record")
+  pole = @pole else fail bad_point(shot.number, "comes before any POLE record")
+  prism =
+    setup.locate(shot) else fail bad_point(shot.number, "lands more than 40000000 m from zero")
 
   // A correction couldn't tell two points with one number apart.
-  if @indexes.has(shot.number) { fail bad_shot(shot, "was already shot") }
+  if @indexes.has(shot.number) { fail bad_point(shot.number, "was already shot") }
   _ = @indexes.put(shot.number, @points.size)
   has_zero_distance = shot.distance == 0
   @points.push(Point { number: shot.number, code: shot.code, prism, pole, has_zero_distance })
 }
 
-fn bad_shot(shot: Shot, problem: Str) -> BadRecord {
-  BadRecord { reason: "point {shot.number} {problem}" }
+fn bad_point(number: Size, problem: Str) -> BadRecord {
+  BadRecord { reason: "point {number} {problem}" }
 }
 
 fn Job.correct_height(edit self, correction: HeightCorrection, line: Int) {

@@ -126,3 +126,48 @@ test "a point's former code is the one that was typed, if its text differs" {
 test "a job with no END may have been cut short" {
   expect messages(shots([1])) == ["there's no END record, so the file may have been cut short"]
 }
+
+// Stands on the peg D, with the instrument as high as the pole, and shoots point 9 to its north.
+const from_peg = "POLE,1.8\nSTN,D,1.8,A,180\nPT,9,0,90,1,\n"
+
+test "a peg has its point's figures, whatever its code and the pole height since" {
+  code = each("", "slip", "W1 ST", "P1 X")
+  expect places("PT,1,0,90,4,{code}\nPOLE,3\nPEG,D,1\n" + from_peg)
+    == ["100.000 204.000 49.700", "100.000 205.000 49.700"]
+}
+
+test "a peg takes a height correction that comes before its PEG" {
+  expect levels(shots([1]) + "FIX,1,1,-2\nPEG,D,1\n" + from_peg) == "53.500 53.500"
+}
+
+test "a height correction after a PEG changes only the points that it covers" {
+  peg = shots([1]) + "PEG,D,1\n"
+  records = each(peg + "FIX,1,1,2\n" + from_peg, peg + from_peg + "FIX,1,1,2\n") + "END"
+  expect levels(records) == "49.500 49.700" and messages(records) == []
+}
+
+test "a peg can't be used before its PEG, or from its own position" {
+  expect refusal(set_up + shots([1]) + "STN,D,1,A,0\nPEG,D,1")
+    == "8: control point D has no CTL record yet"
+  expect refusal(set_up + shots([1]) + "PEG,D,1\nPEG,E,1\nSTN,D,1,E,0")
+    == "10: the backsight is at the instrument's own position"
+}
+
+test "a name may be given again just with the same figures" {
+  shot = set_up + shots([1, 2])
+  same = each("PEG,D,1", "PEG,D,2", "CTL,D,100,204,49.7")
+  expect refusal(shot + "PEG,D,1\n{same}") == "accepted"
+  expect refusal(shot + "{same}\nPEG,D,1") == "accepted"
+
+  taken = "control point D already has other coordinates"
+  other = each("CTL,D,100.001,204,49.7", "CTL,D,100,204.001,49.7", "CTL,D,100,204,49.701")
+  expect refusal(shot + "PEG,D,1\n{other}") == "10: {taken}"
+  expect refusal(shot + "{other}\nPEG,D,1") == "10: {taken}"
+  expect refusal(shot + "PEG,D,1\nFIX,1,1,2\nPEG,D,1") == "11: {taken}"
+}
+
+test "a peg's level has the same limits as any control point's" {
+  expect refusal(set_up + shots([1]) + "FIX,1,1,-39999948.5\nPEG,D,1") == "accepted"
+  expect refusal(set_up + shots([1]) + "FIX,1,1,-39999948.501\nPEG,D,1")
+    == "9: point 1 has a level more than 40000000 m from zero"
+}

@@ -768,3 +768,162 @@ test "--json gives lines, and what was typed at a corrected shot" with scenarios
       == CommandResult { exit_code: 1, stdout: "{expected}\n" }
   })
 }
+
+test "an outline carries on from a peg" with scenarios {
+  input = """
+    JOB,Move to a peg
+    CTL,A,100.000,200.000,50.000
+    CTL,B,100.000,250.000,50.000
+    STN,A,1.500,B,0.0000
+    POLE,1.800
+    PT,1,53.1301,90.0000,5.000,P1 ST
+    PT,2,69.4440,90.0000,8.544,P1
+    PT,3,90.0000,90.0000,20.000,LEVEL peg
+    PEG,C,3
+    STN,C,1.600,A,270.0000
+    PT,4,296.5651,90.0000,13.416,P1
+    PT,5,290.5560,90.0000,17.088,P1 CL
+    END
+    """
+  expected = """
+    Job: Move to a peg
+    Old reader: not compared, since the instrument was moved
+
+    Recheck before backfilling: 0
+
+    Features: 1
+      P1, pit, area 12.000 m2
+        point         east        north     level  code
+            1      104.000      203.000    49.700  P1 ST
+            2      108.000      203.000    49.700  P1
+            4      108.000      206.000    49.500  P1
+            5      104.000      206.000    49.500  P1 CL
+
+    Standing alone: 1
+        point         east        north     level  code
+            3      120.000      200.000    49.700  LEVEL peg
+
+    Canceled: 0
+    """
+  expect_report(input, expected, exit_code: 0)
+}
+
+test "a peg may be shot from another peg" with scenarios {
+  input = """
+    JOB,Peg from a peg
+    CTL,A,100.000,200.000,50.000
+    CTL,B,100.000,250.000,50.000
+    STN,A,1.500,B,0.0000
+    POLE,1.800
+    PT,1,90.0000,120.0000,10.000,LEVEL peg C
+    PEG,C,1
+    POLE,2.000
+    STN,C,1.400,A,0.0000
+    PT,2,90.0000,90.0000,12.000,LEVEL peg D
+    PEG,D,2
+    STN,D,1.550,C,10.0000
+    PT,3,280.0000,90.0000,3.000,W1 ST
+    PT,4,280.0000,90.0000,8.000,W1 EN
+    END
+    """
+  expected = """
+    Job: Peg from a peg
+    Old reader: not compared, since the instrument was moved
+
+    Recheck before backfilling: 0
+
+    Features: 1
+      W1, wall, line, length 5.000 m
+        point         east        north     level  code
+            3      111.660      212.000    43.650  W1 ST
+            4      116.660      212.000    43.650  W1 EN
+
+    Standing alone: 2
+        point         east        north     level  code
+            1      108.660      200.000    44.700  LEVEL peg C
+            2      108.660      212.000    44.100  LEVEL peg D
+
+    Canceled: 0
+    """
+  expect_report(input, expected, exit_code: 0)
+}
+
+test "a job with a peg that's never used can be clean" with scenarios {
+  input = """
+    JOB,Unused peg
+    CTL,A,100.000,200.000,50.000
+    CTL,B,100.000,250.000,50.000
+    STN,A,1.500,B,0.0000
+    POLE,1.800
+    PT,1,53.1301,90.0000,5.000,P1 ST
+    PT,2,69.4440,90.0000,8.544,P1
+    PEG,C,2
+    PT,3,53.1301,90.0000,10.000,P1 CL
+    PEG,C,2
+    CTL,C,108.000,203.000,49.700
+    END
+    """
+  expected = """
+    Job: Unused peg
+    Old reader: agrees
+
+    Recheck before backfilling: 0
+
+    Features: 1
+      P1, pit, area 6.000 m2
+        point         east        north     level  code
+            1      104.000      203.000    49.700  P1 ST
+            2      108.000      203.000    49.700  P1
+            3      108.000      206.000    49.700  P1 CL
+
+    Standing alone: 0
+
+    Canceled: 0
+    """
+  expect_report(input, expected, exit_code: 0)
+}
+
+test "a peg may be the backsight, and --json shows nothing new for it" with scenarios {
+  input = """
+    JOB,Peg as backsight
+    CTL,A,100.000,200.000,50.000
+    CTL,B,100.000,250.000,50.000
+    STN,A,1.500,B,0.0000
+    POLE,1.800
+    PT,1,90.0000,90.0000,10.000,LEVEL peg
+    PEG,C,1
+    STN,B,1.500,C,0.0000
+    PT,2,0.0000,90.0000,50.990,FIND nail
+    END
+    """
+  expected =
+    `{"job":"Peg as backsight","old_reader":"not compared, since the instrument was moved",`
+      + `"recheck":[],"features":[],`
+      + `"alone":[{"number":1,"east":110.000,"north":200.000,"level":49.700,"code":"LEVEL peg"},`
+      + `{"number":2,"east":110.000,"north":200.000,"level":49.700,"code":"FIND nail"}],`
+      + `"canceled":[]}`
+  with_tool(() => {
+    expect run_command("--json", input: "{input}\n")
+      == CommandResult { exit_code: 0, stdout: "{expected}\n" }
+  })
+}
+
+test "a PEG is refused if its point isn't there, or its name is taken" with scenarios {
+  opening = """
+    JOB,Bad peg
+    CTL,A,100.000,200.000,50.000
+    CTL,B,100.000,250.000,50.000
+    STN,A,1.500,B,0.0000
+    POLE,1.800
+    PT,1,90.0000,90.0000,20.000,LEVEL peg
+    """
+  (records, message) = each(
+    ("PEG,C,2\nPT,2,90.0000,90.0000,30.000,LEVEL", "line 7: point 2 hasn't been shot yet"),
+    ("DEL,1\nPEG,C,1", "line 8: point 1 has already been deleted"),
+    ("PEG,B,1", "line 7: control point B already has other coordinates"),
+  )
+  with_tool(() => {
+    expect run_command("", input: "{opening}\n{records}\nEND\n")
+      == CommandResult { exit_code: 2, stderr: "survey: {message}\n" }
+  })
+}

@@ -9,6 +9,7 @@ pub data HeightCorrection { first: Size, last: Size, pole: PoleHeight }
 pub type Record =
   | job(name: Text)
   | control(name: Text, Control)
+  | peg(name: Text, number: Size)
   | setup(Setup)
   | pole(PoleHeight)
   | shot(Shot)
@@ -30,6 +31,7 @@ pub fn parse(line: Str) -> Record {
       position = Position { east: coordinate(east), north: coordinate(north) }
       :control(name, Control { position, level: coordinate(level) })
     }
+    ["PEG", name, number] => :peg(name, point_number(number))
     ["STN", control, height, backsight, reading] => {
       :setup(Setup { control, height: length(height), backsight, reading: angle(reading) })
     }
@@ -56,6 +58,7 @@ pub fn parse(line: Str) -> Record {
 table layout(kind: Str) -> Str {
   "JOB"  => "JOB,name"
   "CTL"  => "CTL,name,east,north,level"
+  "PEG"  => "PEG,name,number"
   "STN"  => "STN,control,height,backsight,reading"
   "POLE" => "POLE,height"
   "PT"   => "PT,number,horizontal,zenith,distance,code"
@@ -63,7 +66,7 @@ table layout(kind: Str) -> Str {
   "DEL"  => "DEL,number"
   "CODE" => "CODE,number,code"
   "END"  => "END"
-  else   => "JOB, CTL, STN, POLE, PT, FIX, DEL, CODE or END"
+  else   => "JOB, CTL, PEG, STN, POLE, PT, FIX, DEL, CODE or END"
 }
 
 fn expected(wanted: Str, found: Str) -> BadRecord {

@@ -2,6 +2,7 @@ test "each kind of record is read" {
   expect parse("JOB,Mill Lane") == :job("Mill Lane")
   expect parse("CTL,A,100,-200.5,50.125")
     == :control("A", Control { position: Position { east: 100, north: -200.5 }, level: 50.125 })
+  expect parse("PEG, C, 7") == :peg("C", 7)
   expect parse("STN, A, 1.5, B, 359.9999")
     == :setup(Setup { control: "A", height: 1.5, backsight: "B", reading: 359.9999 })
   expect parse("POLE,1.800") == :pole(1.8)
@@ -28,6 +29,13 @@ test "a malformed CODE is refused" {
   expect parse("CODE,2") fails BadRecord { reason: `expected CODE,number,code, but found "CODE,2"` }
   expect parse(
     each("CODE", "CODE,,W1", "CODE,-1,W1", "CODE,W1,2", "CODE,2,W1,EN")
+  ) fails BadRecord { .. }
+}
+
+test "a malformed PEG is refused" {
+  expect parse("PEG,C") fails BadRecord { reason: `expected PEG,name,number, but found "PEG,C"` }
+  expect parse(
+    each("PEG", "PEG,C,", "PEG,C,-1", "PEG,C,1.5", "PEG,1,C", "PEG,C,1,2")
   ) fails BadRecord { .. }
 }
 
