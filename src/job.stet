@@ -46,6 +46,7 @@ pub type Job {
   has_ended: Bool = false,
   indexes: SortedMap<Int, Size> = SortedMap.new(),  // where each number is in `points`
   controls: Map<Text, Control> = Map(),
+  pegs: Set<Size> = Set(),  // the numbers of the points that were made control points
   instrument: Instrument? = none,
   pole: PoleHeight? = none,
 }
@@ -306,6 +307,7 @@ fn Job.add_peg(edit self, name: Str, number: Size) {
   level = Coordinate.of(point.level())
     else fail bad_point(number, "has a level more than 40000000 m from zero")
   @add_control(name, Control { position: point.prism.position, level })
+  @pegs.add(number)
 }
 
 fn Job.control(self, name: Str) -> Control {
@@ -361,6 +363,7 @@ fn Job.indexes_between(self, first: Size, last: Size) -> List<Size> {
 fn Job.delete(edit self, number: Size, line: Int) {
   index = @indexes.get(number) else return @to_recheck.push(:nothing_to_delete(line, number))
   @points[index].is_deleted = true
+  if @pegs.has(number) { @to_recheck.push(:deleted_peg(line, number)) }
 }
 
 fn Job.recode(edit self, number: Size, code: Str, line: Int) {

@@ -171,3 +171,12 @@ test "a peg's level has the same limits as any control point's" {
   expect refusal(set_up + shots([1]) + "FIX,1,1,-39999948.501\nPEG,D,1")
     == "9: point 1 has a level more than 40000000 m from zero"
 }
+
+test "each DEL of a peg's point is listed once, however many names it has" {
+  records = shots([1, 2]) + "PEG,D,1\nPEG,E,1\nDEL,1\nDEL,2\nDEL,1\n" + from_peg + "END"
+  expect levels(records) == "49.700 49.700 49.700"
+  expect messages(records) == [
+    "line 11: point 1 was deleted after it was made a control point",
+    "line 13: point 1 was deleted after it was made a control point",
+  ]
+}

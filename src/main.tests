@@ -927,3 +927,41 @@ test "a PEG is refused if its point isn't there, or its name is taken" with scen
       == CommandResult { exit_code: 2, stderr: "survey: {message}\n" }
   })
 }
+
+test "a peg that's deleted stays a control point, and is to be rechecked" with scenarios {
+  input = """
+    JOB,Peg deleted later
+    CTL,A,100.000,200.000,50.000
+    CTL,B,100.000,250.000,50.000
+    STN,A,1.500,B,0.0000
+    POLE,1.800
+    PT,1,90.0000,90.0000,20.000,LEVEL peg
+    PEG,C,1
+    DEL,7
+    DEL,1
+    STN,C,1.600,A,270.0000
+    PT,2,0.0000,90.0000,5.000,FIND coin
+    CODE,9,W1
+    END
+    """
+  expected = """
+    Job: Peg deleted later
+    Old reader: not compared, since the instrument was moved
+
+    Recheck before backfilling: 3
+      line 8: point 7 wasn't deleted, since it hadn't been shot
+      line 9: point 1 was deleted after it was made a control point
+      line 12: point 9 wasn't recoded, since it hadn't been shot
+
+    Features: 0
+
+    Standing alone: 1
+        point         east        north     level  code
+            2      120.000      205.000    49.500  FIND coin
+
+    Canceled: 1
+        point         east        north     level  code
+            1      120.000      200.000    49.700  LEVEL peg (deleted)
+    """
+  expect_report(input, expected, exit_code: 1)
+}

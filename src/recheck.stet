@@ -6,6 +6,7 @@ import ./records { HeightCorrection }
 pub type Item =
   | doubtful_correction(line: Int, HeightCorrection)
   | nothing_to_delete(line: Int, number: Size)
+  | deleted_peg(line: Int, number: Size)
   | nothing_to_recode(line: Int, number: Size)
   | no_end_record
   | zero_distance(number: Size)
@@ -24,6 +25,9 @@ pub fn Item.message(self) -> Text {
     }
     :nothing_to_delete(line, number) => {
       "line {line}: point {number} wasn't deleted, since it hadn't been shot"
+    }
+    :deleted_peg(line, number) => {
+      "line {line}: point {number} was deleted after it was made a control point"
     }
     :nothing_to_recode(line, number) => {
       "line {line}: point {number} wasn't recoded, since it hadn't been shot"

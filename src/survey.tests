@@ -59,14 +59,15 @@ test "just the shots with no reading that aren't deleted are listed, in order" (
 }
 
 table place_on_list(item: recheck.Item) -> Int {
-  :doubtful_correction(_, _) or :nothing_to_delete(_, _) or :nothing_to_recode(_, _) => 1
-  :no_end_record                           => 2
-  :zero_distance(_)                        => 3
-  :unknown_code(_, _)                      => 4
-  :nothing_to_cancel(_, _) or :no_start(_) => 5
-  :deleted_start(_, _)                     => 6
-  :flawed_outline(_, _)                    => 7
-  :old_reader(_)                           => 8
+  :doubtful_correction(_, _) or :nothing_to_recode(_, _) => 1
+  :nothing_to_delete(_, _) or :deleted_peg(_, _)         => 1
+  :no_end_record                                         => 2
+  :zero_distance(_)                                      => 3
+  :unknown_code(_, _)                                    => 4
+  :nothing_to_cancel(_, _) or :no_start(_)               => 5
+  :deleted_start(_, _)                                   => 6
+  :flawed_outline(_, _)                                  => 7
+  :old_reader(_)                                         => 8
 }
 
 // `due` is what's to be rechecked if the outline takes another point.
