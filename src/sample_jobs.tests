@@ -23,6 +23,8 @@ pub type Step =
   | line(direction: Small)
   | pole(Small)
   | move(is_at_a: Bool)
+  | peg(number: Small)
+  | move_by_peg(which: Small, is_backsight: Bool)
   | correction(first: Small, last: Small, pole: Small)
   | deletion(Small)
   | recoding(number: Small, Typed)
@@ -31,12 +33,13 @@ pub type Step =
 pub type Steps = List<Step> where it.size <= 24
 
 // The coordinates are too wide for the report's columns, and the levels are on both sides of zero.
+// Z is too far away for a peg to land on it.
 const opening = "JOB,Sample\nCTL,A,-39000000,5806000,0.2\nCTL,B,-39000010,5806000,-0.4\n"
-  + "STN,A,1.5,B,0\nPOLE,1.8\n"
+  + "CTL,Z,-39000700,5806900,3\nSTN,A,1.5,B,0\nPOLE,1.8\n"
 
-// The shots are numbered from 1.
+// The shots are numbered from 1. A step that would refuse the job leaves a blank line.
 pub fn job_text(steps: [Step], has_end: Bool = true) -> Text {
-  var text: Text = opening, count = 0
+  var text: Text = opening, count = 0, peg_count = 0, deleted = Set<Int>()
   for step in steps {
     match step {
       :shot(direction, typed) => add_shot(edit text, edit count, direction, typed.text)
@@ -52,12 +55,23 @@ pub fn job_text(steps: [Step], has_end: Bool = true) -> Text {
       }
       :pole(height) => text.add("POLE,{sign(height)}1.{height}\n")
       :move(is_at_a) => text.add(if is_at_a { "STN,A,1.5,B,0\n" } else { "STN,B,1.6,A,90\n" })
+      :peg(number) if 1 <= number <= count and not deleted.has(number) => {
+        text.add("PEG,K{peg_count},{number}\n")
+        peg_count += 1
+      }
+      :move_by_peg(which, is_backsight) if peg_count > 0 => {
+        peg = "K{which % peg_count}"
+        text.add(if is_backsight { "STN,Z,1.4,{peg},30\n" } else { "STN,{peg},1.7,Z,200\n" })
+      }
       :correction(first, last, height) => {
         text.add("FIX,{first},{last},{sign(height)}2.{height}\n")
       }
-      :deletion(number) => text.add("DEL,{number}\n")
+      :deletion(number) => {
+        text.add("DEL,{number}\n")
+        if number <= count { deleted.add(number) }
+      }
       :recoding(number, typed) => text.add("CODE,{number},{typed.text}\n")
-      :blank => text.add(" \r\n")
+      :blank | :peg(_) | :move_by_peg(_, _) => text.add(" \r\n")
     }
   }
 
@@ -66,7 +80,9 @@ pub fn job_text(steps: [Step], has_end: Bool = true) -> Text {
 
 // Keeps only the steps that leave a job clean.
 pub fn clean_job_text(steps: [Step]) -> Text {
-  job_text(steps.filter(step => step is :triangle(_) | :line(_) | :shot(_, :find) | :blank))
+  job_text(
+    steps.filter(step => step is :triangle(_) | :line(_) | :shot(_, :find) | :peg(_) | :blank)
+  )
 }
 
 // Half of the poles are upside down.

@@ -1,3 +1,4 @@
+import ./report
 import ./sample_jobs { Step, Steps, job_text }
 
 table shots_in(step: Step) -> Int {
@@ -7,20 +8,27 @@ table shots_in(step: Step) -> Int {
 }
 
 // The line numbers of the corrections, deletions and recodings that name a point which hasn't been
-// shot, or a backward range.
+// shot, or a backward range, and of the deletions of pegs.
 fn doubtful_lines(steps: [Step]) -> List<Int> {
-  var found = List<Int>(), shot_count = 0, line = 5
+  var found = List<Int>(), shot_count = 0, line = 6
+  var pegs = Set<Int>(), deleted = Set<Int>()
   for step in steps {
     new_shots = shots_in(step)
     shot_count += new_shots
     line += max(new_shots, 1)
     is_doubtful = match step {
       :correction(first, last, _) => not (1 <= first <= last <= shot_count)
+      :deletion(number) if pegs.has(number) => true
       :deletion(number) | :recoding(number, _) => not (1 <= number <= shot_count)
       else => false
     }
 
     if is_doubtful { found.push(line) }
+    match step {
+      :deletion(number) if number <= shot_count => deleted.add(number)
+      :peg(number) if 1 <= number <= shot_count and not deleted.has(number) => pegs.add(number)
+      else => {}
+    }
   }
 
   found
@@ -35,6 +43,7 @@ test "a valid job is accepted, and just its doubtful records are to be rechecked
   lines = listed.filter_map(item => match item {
     :doubtful_correction(line, _) | :nothing_to_delete(line, _) | :nothing_to_recode(line, _) =>
       some(line)
+    :deleted_peg(line, _) => some(line)
     else => none
   })
 
@@ -148,4 +157,33 @@ test "correcting a code changes nothing else about a point" (steps: Steps) {
   uncorrected = Job.parse(job_text(steps.filter(step => step is not :recoding(_, _)))).points
   expect corrected.map(point => Point { ..point, code: "" })
     == uncorrected.map(point => Point { ..point, code: "" })
+}
+
+// Does what a crew did without PEG: runs the job so far, and copies the report's figures to a CTL.
+fn with_typed_controls(text: Str) -> Text {
+  var typed = ""
+  for line in text.lines() {
+    if line.split(',').list() is ["PEG", name, number] {
+      so_far = report.text(Survey(Job.parse(typed)), :agrees)
+      rows = so_far.lines().map(row => row.words().list())
+      row = rows.first_where(words => words.first() == number) else panic("every point has a row")
+      typed.add("CTL,{name},{row[1..4].join(",")}\n")
+    } else {
+      typed.add("{line}\n")
+    }
+  }
+
+  typed
+}
+
+test "a PEG gives the same survey as a CTL that's copied from the report so far" (
+  earlier: Steps,
+  later: Steps,
+  is_backsight: Bool,
+) {
+  // Few generated jobs would shoot from a peg by chance.
+  text = job_text([Step.line(0)] + earlier + [Step.peg(3), :move_by_peg(7, is_backsight)] + later)
+  pegged = Survey(Job.parse(text))
+  to_recheck = pegged.to_recheck.filter(item => item is not :deleted_peg(_, _))
+  expect Survey { ..pegged, to_recheck } == Survey(Job.parse(with_typed_controls(text)))
 }
