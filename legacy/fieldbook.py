@@ -4,6 +4,7 @@ A job is a text file with one record to a line. Lengths are in meters, angles in
 
     JOB,name
     CTL,name,east,north,level                    a control point
+    PEG,name,number                              that earlier shot is a control point from here on
     STN,control,height,backsight,reading         the instrument is set up over a control point
     POLE,height                                  the pole's height from here on
     PT,number,horizontal,zenith,distance,code    a shot
@@ -13,8 +14,8 @@ A job is a text file with one record to a line. Lengths are in meters, angles in
     END
 
 The writer kept up with the field teams, but the reader didn't. It uses a job's first setup and
-first pole height throughout, skips FIX, DEL and CODE, doesn't know the cancel code or the end code,
-and gives an area to any outline that was closed, even one that crosses itself.
+first pole height throughout, skips PEG, FIX, DEL and CODE, doesn't know the cancel code or the end
+code, and gives an area to any outline that was closed, even one that crosses itself.
 """
 
 import math
@@ -31,6 +32,9 @@ class Writer:
 
     def control(self, name, east, north, level):
         self._record("CTL", name, f"{east:.3f}", f"{north:.3f}", f"{level:.3f}")
+
+    def peg(self, name, number):
+        self._record("PEG", name, number)
 
     def setup(self, control, height, backsight, reading=0.0):
         self._record("STN", control, f"{height:.3f}", backsight, _degrees(reading))

@@ -24,6 +24,7 @@ class WriterTest(unittest.TestCase):
     def test_writes_each_record(self):
         job = start_job()
         self.assertEqual(job.shot(-0.00001, 90, 4, "FIND bronze coin"), 1)
+        job.peg("C", 1)
         job.correct_pole(1, 1, 2)
         job.delete(1)
         job.correct_code(1, "W1 EN")
@@ -38,6 +39,7 @@ class WriterTest(unittest.TestCase):
                 "STN,A,1.500,B,0.0000",
                 "POLE,1.800",
                 "PT,1,0.0000,90.0000,4.000,FIND bronze coin",
+                "PEG,C,1",
                 "FIX,1,1,2.000",
                 "DEL,1",
                 "CODE,1,W1 EN",
@@ -48,6 +50,7 @@ class WriterTest(unittest.TestCase):
 
     def test_refuses_text_that_would_break_a_record(self):
         self.assertRaises(ValueError, start_job().control, "A,B", 0, 0, 0)
+        self.assertRaises(ValueError, start_job().peg, "C,D", 1)
         self.assertRaises(ValueError, start_job().shot, 0, 90, 1, "FIND coin, bronze")
         self.assertRaises(ValueError, start_job().shot, 0, 90, 1, "FIND\nDEL,1")
         self.assertRaises(ValueError, start_job().correct_code, 1, "W1,EN")
@@ -76,6 +79,7 @@ class ReaderTest(unittest.TestCase):
         job.setup("B", 1.6, "A")
         job.pole(2.5)
         job.shot(0, 90, 4, "LEVEL")
+        job.peg("A", 1)
         job.correct_pole(1, 1, 2)
         job.delete(1)
         job.correct_code(1, "W1 ST")

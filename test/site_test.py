@@ -35,18 +35,32 @@ class Crew:
         self.rng, self.is_careful = rng, is_careful
         self.job = fieldbook.Writer(io.StringIO(), "Made up")
         self.places, self.canceled, self.slips = {}, [], {}
+        self.controls, self.pegs = dict(CONTROLS), []
         for name, place in CONTROLS.items():
             self.job.control(name, *place)
         self.move()
         self.change_pole()
 
     def move(self):
-        control, backsight = self.rng.sample(list(CONTROLS), 2)
+        control, backsight = self.rng.sample(list(self.controls), 2)
         height, reading = self.rng.randint(1200, 1700) / 1000, self.rng.randrange(360)
         self.job.setup(control, height, backsight, reading)
-        east, north, level = CONTROLS[control]
+        east, north, level = self.controls[control]
         self.eye = (east, north, level + height)
-        self.zero = self.bearing_to(CONTROLS[backsight]) - reading
+        self.zero = self.bearing_to(self.controls[backsight]) - reading
+
+    def knock_in_peg(self):
+        """Picks a place that rounding can't shift, so that errors don't add up from peg to peg."""
+        while True:
+            place = (low + self.rng.randrange(100_000) / 1000 for low in (EAST, NORTH, 0))
+            east, north, level = place
+            distance = math.dist((east, north, level + self.pole), self.eye)
+            if abs(distance - round(distance, 3)) < 0.0001:
+                break
+        number = self.record(east, north, "LEVEL peg", self.pole, level)
+        self.job.peg(f"K{number}", number)
+        self.controls[f"K{number}"] = (east, north, level)
+        self.pegs.append(number)
 
     def bearing_to(self, place):
         return 90 - math.degrees(math.atan2(place[1] - self.eye[1], place[0] - self.eye[0]))
@@ -62,6 +76,8 @@ class Crew:
         return not self.is_careful and self.rng.random() < 0.03
 
     def shoot(self, east, north, code):
+        if self.sometimes():
+            self.knock_in_peg()
         if self.sometimes():
             self.move()
         if self.sometimes():
@@ -79,8 +95,9 @@ class Crew:
             self.job.correct_pole(number, number, real_pole)
         return number
 
-    def record(self, east, north, code, pole):
-        level = self.rng.uniform(45, 50)
+    def record(self, east, north, code, pole, level=None):
+        if level is None:
+            level = self.rng.uniform(45, 50)
         prism = (east, north, level + pole)
         distance = math.dist(prism, self.eye)
         zenith = math.degrees(math.acos((prism[2] - self.eye[2]) / distance))
@@ -152,7 +169,7 @@ def check_site(seed, corner_counts, is_careful, fates=("good", "line")):
             assert math.dist(place, crew.places[point["number"]]) < 0.002, (seed, point)
             assert point.get("was") == crew.slips.get(point["number"]), (seed, point)
 
-    check_points(survey["alone"], finds)
+    check_points(survey["alone"], sorted(finds + crew.pegs))
     check_points(survey["canceled"], sorted(crew.canceled))
     for found, expected in zip(survey["features"], sorted(features), strict=True):
         numbers, label, area, length, perimeter = expected
