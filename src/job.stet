@@ -150,7 +150,34 @@ spec fn latest_instrument(found: [Record]) -> Instrument? {
 spec fn latest_control(found: [Record], name: Text) -> Control? {
   match try found.last() {
     :control(named, control) if named == name => control
+    :peg(named, number) if named == name => figures(found[..found.size - 1], number)
     else => latest_control(found[..found.size - 1], name)
+  }
+}
+
+// The point's east, north and level, if the job ended with these records.
+spec fn figures(found: [Record], number: Int) -> Control? {
+  prism = try prism_of(found, number)
+  pole = try pole_of(found, number)
+  Control { position: prism.position, level: try Coordinate.of(prism.level - pole) }
+}
+
+spec fn prism_of(found: [Record], number: Int) -> Prism? {
+  last = try found.last()
+  earlier = found[..found.size - 1]
+  match last {
+    :shot(shot) if shot.number == number => (try latest_instrument(earlier)).locate(shot)
+    else => prism_of(earlier, number)
+  }
+}
+
+spec fn pole_of(found: [Record], number: Int) -> PoleHeight? {
+  last = try found.last()
+  earlier = found[..found.size - 1]
+  match last {
+    :shot(shot) if shot.number == number => latest_pole(earlier)
+    :correction(correction) if correction.first <= number <= correction.last => correction.pole
+    else => pole_of(earlier, number)
   }
 }
 
@@ -164,12 +191,22 @@ pub fn Job.parse(text: Str) -> Job {
   claim if succeeds { result.name is not none }
   claim if succeeds { lists_zero_distances(result.to_recheck, result.records) }
 
+  // A PEG that came next would get just the figures that its point has now.
+  claim if succeeds {
+    every point in result.points {
+      if figures(result.records, point.number) is some(control) {
+        control.position == point.prism.position and control.level == point.level()
+      }
+    }
+  }
+
   var job = Job {}
   lines = text.trim_prefix("\u{feff}").lines()
   for index, line in lines {
     invariant are_records_of(lines[..index], job.records)
     invariant are_points_of(job.records, job.points)
     invariant has_latest_settings(job)
+    invariant has_latest_figures(job)
 
     if line.is_blank() { continue }
     spec before = job
@@ -228,15 +265,11 @@ fn Job.add(edit self, record: Record, line: Int) {
 
   claim if succeeds { @records == old @records + [record] }
   claim if succeeds {
-    every name: Text {
-      @controls.get(name)
-        == if record is :control(named, control) and named == name {
-          some(control)
-        } else {
-          (old @controls).get(name)
-        }
-    }
+    every name: Text { is_control_updated(old self, self, name, record) }
   }
+
+  // No record moves or removes a control point.
+  claim every name, control in old @controls { @controls.get(name) == control }
 
   if @has_ended { fail BadRecord { reason: "there's a record after END" } }
   if (@name is none) != (record is :job(_)) {
@@ -289,6 +322,22 @@ spec fn is_updated(before: Point, after: Point, record: Record) -> Bool {
     :deletion(number) if number == before.number => after == Point { ..before, is_deleted: true }
     :recoding(number, code) if number == before.number => after == Point { ..before, code }
     else => after == before
+  }
+}
+
+// A CTL gives its name its own figures, and a PEG those of a point that's shot and isn't deleted.
+spec fn is_control_updated(before: Job, after: Job, name: Text, record: Record) -> Bool {
+  match record {
+    :control(named, control) if named == name => after.controls.get(name) == control
+    :peg(named, number) if named == name => {
+      after.controls.get(name) is some(control) and any point in before.points {
+        point.number == number
+          and not point.is_deleted
+          and control.position == point.prism.position
+          and control.level == point.level()
+      }
+    }
+    else => after.controls.get(name) == before.controls.get(name)
   }
 }
 

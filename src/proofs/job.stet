@@ -7,6 +7,13 @@ spec fn has_latest_settings(job: Job) -> Bool {
     and every name: Text { job.controls.get(name) == latest_control(job.records, name) }
 }
 
+spec fn has_latest_figures(job: Job) -> Bool {
+  every point in job.points {
+    prism_of(job.records, point.number) == point.prism
+      and pole_of(job.records, point.number) == point.pole
+  }
+}
+
 proof fn point_stays_as_recorded(
   before: Point,
   after: Point,
