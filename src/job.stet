@@ -55,6 +55,9 @@ pub type Job {
   claim every height: PoleHeight { @pole_heights.has(height) == @records.has(:pole(height)) }
   claim @has_height_corrections == @records.any(record => record is :correction(_))
   claim @has_code_corrections == @records.any(record => record is :recoding(_, _))
+  // `pegs` has just the numbers that a PEG has named.
+  claim every number: Size { @pegs.has(number) == was_pegged(@records, number) }
+  claim every number in @pegs { @indexes.has(number) }
   // `indexes` has every point, and nothing else.
   claim @indexes.is_valid()
   claim every at, point in @points { @indexes.get(point.number) is some(index) and index == at }
@@ -93,6 +96,21 @@ spec fn lists_zero_distances(items: [recheck.Item], found: [Record]) -> Bool {
   every at, record in found {
     if record is :shot(shot) and shot.distance == 0 {
       found[at + 1..].has(:deletion(shot.number)) or items.has(:zero_distance(shot.number))
+    }
+  }
+}
+
+spec fn was_pegged(found: [Record], number: Int) -> Bool {
+  found.any(record => record is :peg(_, named) and named == number)
+}
+
+// Every DEL of a point that an earlier PEG named is listed.
+spec fn lists_deleted_pegs(items: [recheck.Item], found: [Record]) -> Bool {
+  opaque
+
+  every at, record in found {
+    if record is :deletion(number) and was_pegged(found[..at], number) {
+      items.any(item => item is :deleted_peg(_, named) and named == number)
     }
   }
 }
@@ -190,6 +208,7 @@ pub fn Job.parse(text: Str) -> Job {
   claim if succeeds { are_points_of(result.records, result.points) }
   claim if succeeds { result.name is not none }
   claim if succeeds { lists_zero_distances(result.to_recheck, result.records) }
+  claim if succeeds { lists_deleted_pegs(result.to_recheck, result.records) }
 
   // A PEG that came next would get just the figures that its point has now.
   claim if succeeds {
@@ -207,6 +226,7 @@ pub fn Job.parse(text: Str) -> Job {
     invariant are_points_of(job.records, job.points)
     invariant has_latest_settings(job)
     invariant has_latest_figures(job)
+    invariant lists_deleted_pegs(job.to_recheck, job.records)
 
     if line.is_blank() { continue }
     spec before = job
@@ -215,14 +235,17 @@ pub fn Job.parse(text: Str) -> Job {
     }
 
     proof one_more_record(before, job, job.records[job.records.size - 1])
+    proof deleted_peg_is_listed(before, job, job.records[job.records.size - 1], index + 1)
   }
 
   if job.name is none { fail BadLine { number: 1, reason: "there are no records" } }
+  spec listed = job.to_recheck
   if not job.has_ended { job.to_recheck.push(:no_end_record) }
 
   // Only now is it known which shots are deleted.
   job.to_recheck.append(zero_distances(job.points))
   proof zero_distances_are_listed(job.to_recheck, job.records, job.points)
+  proof deleted_pegs_stay_listed(listed, job.to_recheck, job.records)
   job
 }
 
@@ -271,6 +294,13 @@ fn Job.add(edit self, record: Record, line: Int) {
   // No record moves or removes a control point.
   claim every name, control in old @controls { @controls.get(name) == control }
 
+  // Each DEL of a peg's point adds its own item to recheck, and no record takes one away.
+  claim if succeeds and record is :deletion(number) and was_pegged(old @records, number) {
+    @to_recheck == old @to_recheck + [recheck.Item.deleted_peg(line, number)]
+  }
+
+  claim every item in old @to_recheck { @to_recheck.has(item) }
+
   if @has_ended { fail BadRecord { reason: "there's a record after END" } }
   if (@name is none) != (record is :job(_)) {
     fail BadRecord { reason: "a file must begin with JOB, and hold only one job" }
@@ -279,7 +309,10 @@ fn Job.add(edit self, record: Record, line: Int) {
   match record {
     :job(name) => @name = name
     :control(name, control) => @add_control(name, control)
-    :peg(name, number) => @add_peg(name, number)
+    :peg(name, number) => {
+      @add_control(name, @peg_control(number))
+      @pegs.add(number)
+    }
     :setup(setup) => {
       @instrument = @set_up(setup)
       @setups.add(setup)
@@ -349,14 +382,13 @@ fn Job.add_control(edit self, name: Str, control: Control) {
 
 // The figures are copied, so a later correction of the shot moves nothing that's placed from the
 // peg.
-fn Job.add_peg(edit self, name: Str, number: Size) {
+fn Job.peg_control(self, number: Size) -> Control {
   index = @indexes.get(number) else fail bad_point(number, "hasn't been shot yet")
   point = @points[index]
   if point.is_deleted { fail bad_point(number, "has already been deleted") }
   level = Coordinate.of(point.level())
     else fail bad_point(number, "has a level more than 40000000 m from zero")
-  @add_control(name, Control { position: point.prism.position, level })
-  @pegs.add(number)
+  Control { position: point.prism.position, level }
 }
 
 fn Job.control(self, name: Str) -> Control {

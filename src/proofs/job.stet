@@ -74,3 +74,19 @@ proof fn zero_distances_are_listed(items: [recheck.Item], found: [Record], point
     prove shot_indexes(found).has(at)
   }
 }
+
+proof fn deleted_peg_is_listed(before: Job, after: Job, record: Record, line: Int) {
+  require after.records == before.records + [record]
+  require lists_deleted_pegs(before.to_recheck, before.records)
+  require every item in before.to_recheck { after.to_recheck.has(item) }
+  require if record is :deletion(number) and was_pegged(before.records, number) {
+    after.to_recheck.has(:deleted_peg(line, number))
+  }
+
+  claim lists_deleted_pegs(after.to_recheck, after.records)
+}
+
+proof fn deleted_pegs_stay_listed(before: [recheck.Item], after: [recheck.Item], found: [Record]) {
+  require lists_deleted_pegs(before, found), every item in before { after.has(item) }
+  claim lists_deleted_pegs(after, found)
+}
