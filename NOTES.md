@@ -35,8 +35,8 @@
 - A job is UTF-8. Coordinates, lengths and pole heights are within 40,000 km of zero. A negative
   instrument height or distance refuses the job.
 - The instrument stands only on a control point, which a `CTL` or a `PEG` makes.
-- A peg has the figures that the report would show if the job ended at its `PEG`. So repeating a `PEG`
-  after a `FIX` has changed that level refuses the job, as does a level beyond 40,000 km.
+- Repeating a `PEG` after a `FIX` has changed its point's level refuses the job, since the name then
+  has other coordinates. So does a `PEG` of a point whose level is beyond 40,000 km.
 - A shot may be a peg under several names, or if its outline is canceled, or its distance is 0.
 - Every `DEL` of a point after a `PEG` of it is one item to recheck, even if it's a repeat, the peg was
   never used, or a `CTL` had already given that name the same figures.

@@ -23,6 +23,7 @@ decimal degrees to 4. Horizontal angles run clockwise, and a zenith angle of 90 
 |-|-|
 | `JOB,name` | Comes first |
 | `CTL,name,east,north,level` | A control point |
+| `PEG,name,number` | That earlier shot is a control point with this name, from here on |
 | `STN,control,height,backsight,reading` | The instrument is now `height` above one control point, and reads `reading` toward another |
 | `POLE,height` | The pole's height from here on. Here and in `FIX`, it's negative if the pole is upside down |
 | `PT,number,horizontal,zenith,distance,code` | A shot, with its slope distance |
@@ -33,6 +34,12 @@ decimal degrees to 4. Horizontal angles run clockwise, and a zenith angle of 90 
 
 The instrument writes a distance of 0 when it gets no reading. Such a shot is placed at the instrument
 and joined like any other, but it's listed to recheck, whatever its code, unless a `DEL` deletes it.
+
+A peg has the east, north and level that the report would show for its point if the job ended at the
+`PEG`. The shot may have any code, and is joined and shown as usual. The job is refused if that point
+hasn't been shot or is already deleted, or if the name has other coordinates. A later `DEL` cancels the
+point and is listed to recheck, but the control point stays. **Put any `FIX` of a peg's shot before its
+`PEG`.** A later one corrects that point, but not the control point or the shots taken from it.
 
 Every rule goes by a corrected code, as if it had been typed at the shot, so later points may join
 differently. A deleted point stays deleted. Where the text differs from what was typed, the report
@@ -61,7 +68,8 @@ or the outline ends canceled. A deleted close, end or cancel isn't listed, since
 reopens an outline.
 
 A job is clean if it has one setup, one pole height, no `FIX` or `CODE`, no canceled points and
-nothing to recheck. The old reader can't be trusted with any other.
+nothing to recheck. A `PEG` alone doesn't count against it. The old reader can't be trusted with any
+other job.
 
 ## What's proved
 These hold for every job that's accepted. `stet prove --list-claims` prints the exact claims, and
@@ -72,11 +80,19 @@ src/proofs/ has the longer reasons.
 - Each point is placed from the latest `STN` before its shot, and from nothing after it.
 - Its level is the prism's, less the pole height of the last later `FIX` that covers it, or else of
   the latest `POLE` before it. So a correction, of either sign, changes only the levels of the points
-  that it covers.
+  that it covers, and of any peg that's made from one of them afterward, with what's shot from it.
 - Its code is that of the last later `CODE` that names it, or else the one that was typed. A `CODE`
   changes no position or level, and what was typed is kept.
 - A point is deleted just if a later `DEL` names it.
 - Every shot with a distance of 0 is either deleted or on the list to recheck.
+
+**Pegs**
+- A peg is made only from a point that's been shot and isn't deleted, and has the east, north and
+  level that the point has at that line.
+- Shots from a peg, or with a peg as the backsight, are placed from those figures by the same rule as
+  from a `CTL`'s.
+- No later record moves or removes a control point.
+- Each `DEL` of a point that an earlier `PEG` named is on the list to recheck.
 
 **Joining**
 - Joining sees only the corrected codes, and not what was typed. So the rules from here on hold for a
@@ -139,8 +155,9 @@ The proofs take these as given, so a mistake in one would leave them true:
 No proof says which jobs are refused, or that a valid one is accepted. Nor does one cover the rest of
 the list to recheck: its order, a doubtful `FIX`, `DEL` or `CODE`, a missing `END`, which item each
 doubtful code gets, that a line with a length isn't listed for its shape, and that no other point is
-listed as a deleted start or for a distance of 0. The tests try these on examples and on generated
-jobs, and compare generated jobs with ones whose corrected codes were typed at the shot.
+listed as a deleted start, as a deleted peg or for a distance of 0. The tests try these on examples
+and on generated jobs. They compare generated jobs with ones whose corrected codes were typed at the
+shot, and with ones where each `PEG` is a `CTL` that's copied from the report so far.
 test/site_test.py also surveys made-up sites of up to 100,000 points with the old writer, and checks
 the results against where the points really are.
 
@@ -148,6 +165,7 @@ The proofs are about runs that finish. Indexes and sums that aren't proved safe 
 program runs, and a failed check ends it with 101.
 
 A job of a million points takes about a second and 300 MB, or 2 seconds and 550 MB if every point is
-to be rechecked or has its code corrected, or 10 to 15 seconds if it's compared with the old reader.
-A `FIX` takes time for each point that it covers. The search for crossings tries every pair of edges,
-so a single outline or line of 100,000 points takes about 10 seconds, or a minute if it's very jagged.
+to be rechecked, has its code corrected or is a peg, or 10 to 15 seconds if it's compared with the old
+reader. A `FIX` takes time for each point that it covers. The search for crossings tries every pair of
+edges, so a single outline or line of 100,000 points takes about 10 seconds, or a minute if it's very
+jagged.
