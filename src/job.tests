@@ -153,6 +153,14 @@ test "a peg can't be used before its PEG, or from its own position" {
     == "10: the backsight is at the instrument's own position"
 }
 
+test "a peg with a distance of 0 is listed, and can't be a backsight from where it was shot" {
+  peg = "PT,1,0,0,0,\nPEG,D,1\n"
+  expect messages(peg + "STN,B,1,D,0\nEND")
+    == ["point 1 has a distance of 0, so it may have had no reading"]
+  expect refusal(set_up + peg + "STN,A,1,D,0")
+    == "9: the backsight is at the instrument's own position"
+}
+
 test "a name may be given again just with the same figures" {
   shot = set_up + shots([1, 2])
   same = each("PEG,D,1", "PEG,D,2", "CTL,D,100,204,49.7")

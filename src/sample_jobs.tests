@@ -33,13 +33,12 @@ pub type Step =
 pub type Steps = List<Step> where it.size <= 24
 
 // The coordinates are too wide for the report's columns, and the levels are on both sides of zero.
-// Z is too far away for a peg to land on it.
 const opening = "JOB,Sample\nCTL,A,-39000000,5806000,0.2\nCTL,B,-39000010,5806000,-0.4\n"
-  + "CTL,Z,-39000700,5806900,3\nSTN,A,1.5,B,0\nPOLE,1.8\n"
+  + "STN,A,1.5,B,0\nPOLE,1.8\n"
 
-// The shots are numbered from 1. A step that would refuse the job leaves a blank line.
+// The shots are numbered from 1. A step that would refuse the job leaves its lines blank.
 pub fn job_text(steps: [Step], has_end: Bool = true) -> Text {
-  var text: Text = opening, count = 0, peg_count = 0, deleted = Set<Int>()
+  var text: Text = opening, count = 0, peg_count = 0, move_count = 0, deleted = Set<Int>()
   for step in steps {
     match step {
       :shot(direction, typed) => add_shot(edit text, edit count, direction, typed.text)
@@ -60,9 +59,16 @@ pub fn job_text(steps: [Step], has_end: Bool = true) -> Text {
         peg_count += 1
       }
       :move_by_peg(which, is_backsight) if peg_count > 0 => {
-        peg = "K{which % peg_count}"
-        text.add(if is_backsight { "STN,Z,1.4,{peg},30\n" } else { "STN,{peg},1.7,Z,200\n" })
+        move_count += 1
+
+        // The other control point is too far from all earlier ones for the peg to be on it.
+        (peg, far) = ("K{which % peg_count}", "F{move_count}")
+        text.add("CTL,{far},-39000700,{5807000 + 1000 * move_count},3\n")
+        text.add(
+          if is_backsight { "STN,{far},1.4,{peg},30\n" } else { "STN,{peg},1.7,{far},200\n" }
+        )
       }
+      :move_by_peg(_, _) => text.add("\n\n")
       :correction(first, last, height) => {
         text.add("FIX,{first},{last},{sign(height)}2.{height}\n")
       }
@@ -71,7 +77,7 @@ pub fn job_text(steps: [Step], has_end: Bool = true) -> Text {
         if number <= count { deleted.add(number) }
       }
       :recoding(number, typed) => text.add("CODE,{number},{typed.text}\n")
-      :blank | :peg(_) | :move_by_peg(_, _) => text.add(" \r\n")
+      :blank | :peg(_) => text.add(" \r\n")
     }
   }
 

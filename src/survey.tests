@@ -10,12 +10,12 @@ table shots_in(step: Step) -> Int {
 // The line numbers of the corrections, deletions and recodings that name a point which hasn't been
 // shot, or a backward range, and of the deletions of pegs.
 fn doubtful_lines(steps: [Step]) -> List<Int> {
-  var found = List<Int>(), shot_count = 0, line = 6
+  var found = List<Int>(), shot_count = 0, line = 5
   var pegs = Set<Int>(), deleted = Set<Int>()
   for step in steps {
     new_shots = shots_in(step)
     shot_count += new_shots
-    line += max(new_shots, 1)
+    line += if step is :move_by_peg(_, _) { 2 } else { max(new_shots, 1) }
     is_doubtful = match step {
       :correction(first, last, _) => not (1 <= first <= last <= shot_count)
       :deletion(number) if pegs.has(number) => true
