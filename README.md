@@ -73,16 +73,19 @@ other job.
 
 ## What's proved
 These hold for every job that's accepted. `stet prove --list-claims` prints the exact claims, and
-src/proofs/ has the longer reasons.
+src/proofs/ has the longer reasons. The proofs follow the results as far as the JSON and the exit
+code. That the text report shows the same results is only tested.
 
 **Reading**
 - No line that isn't blank is skipped, and there's one point for each shot, in order.
-- Each point is placed from the latest `STN` before its shot, and from nothing after it.
-- Its level is the prism's, less the pole height of the last later `FIX` that covers it, or else of
-  the latest `POLE` before it. So a correction, of either sign, changes only the levels of the points
-  that it covers, and of any peg that's made from one of them afterward, with what's shot from it.
-- Its code is that of the last later `CODE` that names it, or else the one that was typed. A `CODE`
-  changes no position or level, and what was typed is kept.
+- Each point is placed from the latest `STN` before its shot, and from nothing after it. The
+  arithmetic that places it is only tested.
+- A point's level is the prism's, less the pole height. That's the height in the last `FIX` that
+  corrects the point, or else in the latest `POLE` before its shot.
+- A `FIX` changes only the levels of the earlier points that it covers. If one of them is made a peg
+  afterward, the peg and the shots from it take the corrected level.
+- A point's code is the one in the last `CODE` that corrects it, or else the one that was typed. A
+  `CODE` changes no position or level, and what was typed is kept.
 - A point is deleted just if a later `DEL` names it.
 - Every shot with a distance of 0 is either deleted or on the list to recheck.
 
@@ -91,23 +94,27 @@ src/proofs/ has the longer reasons.
   level that the point has at that line.
 - Shots from a peg, or with a peg as the backsight, are placed from those figures by the same rule as
   from a `CTL`'s.
-- No later record moves or removes a control point.
+- No later record moves or removes a control point. So if a `FIX` corrects a peg's shot after its
+  `PEG`, the levels taken from that peg stay wrong, and nothing is listed to recheck.
 - Each `DEL` of a point that an earlier `PEG` named is on the list to recheck.
 
 **Joining**
-- Joining sees only the corrected codes, and not what was typed. So the rules from here on hold for a
-  corrected code just as if it had been typed at the shot.
+- A corrected code counts just as if it had been typed at the shot, here and in the rules below.
 - Every point is in one feature, stands alone or is listed as canceled. None is lost, listed twice
   or altered on the way.
-- Each use of a label is one feature, with just its own points in the order that they were shot. If
-  it ended with a cancel, its points are all canceled instead.
+- An outline runs until its label is closed, ended, canceled or started again. It's one feature, with
+  just its own points in the order that they were shot. If it's canceled, so are all of its points.
 - A deleted point is canceled, and any other point with no outline's code stands alone.
-- If a point that isn't deleted has an unknown code, or a use of a label doesn't begin with its start
+- If a point that isn't deleted has an unknown code, or an outline doesn't begin with its start
   code, the list to recheck isn't empty.
-- Each deleted start that was shot between the first and last points of a use of its label is on the
-  list to recheck, with that outline's name, even if the outline ends canceled.
+- Each deleted start that was shot between the first and last points of an outline with its label is
+  on the list to recheck, with that outline's name, even if the outline ends canceled.
 
 **Areas**
+
+These rules, and those for lines, take the points as they're printed, to the millimeter, and allow no
+margin. So edges that miss by a hair don't meet, and a wall that runs back almost exactly over itself
+still gets a length.
 - A feature has an area if, and only if, its last point has the close code, its points aren't all in
   line, and no two of its edges, other than neighbors, have a point in common. Only shots in a row at
   exactly one place, or a close exactly on the start, are merged into one corner.
@@ -127,9 +134,9 @@ src/proofs/ has the longer reasons.
 **The old reader**
 - It's called only for a clean job, at most once, with the job's text. A clean job is always compared
   with its answer, or else the old reader is said to have failed.
-- It's said to agree just if it has the same points, each coordinate within 1 mm once it's rounded
-  to millimeters, and the same outlines, with areas that pass a test which isn't proved. For a line,
-  it must have the outline without the last point, and with no area.
+- It agrees just if it has the same points, each coordinate within 1 mm once it's rounded, and the
+  same outlines, with areas that are close enough. What's close enough is only tested. For a line, it
+  must have the outline without the last point, and with no area.
 - Each point or outline that differs is an item to recheck. So is a failure, or a list of points or
   of outlines that can't be lined up with ours, which is one item.
 
@@ -142,7 +149,8 @@ src/proofs/ has the longer reasons.
 ## What's only tested
 The proofs take these as given, so a mistake in one would leave them true:
 - Reading the command line and the input, parsing one line into a record, and parsing a code.
-- The trigonometry that sets up the instrument and places a shot.
+- The arithmetic that sets up the instrument and places a shot, including the instrument's height and
+  the backsight.
 - That the shoelace formula gives the area. It's checked against a count of grid points.
 - Adding up a line's edges, and rounding the sum. It's checked against 28-digit arithmetic. The
   fractions of a millimeter are added as floats, so a sum within about a billionth of a millimeter of
@@ -150,7 +158,8 @@ The proofs take these as given, so a mistake in one would leave them true:
 - How far the old reader's area may be from ours, and the Python that calls that reader.
 - That the report outlives a crash or a hang of the old reader, and that one which works isn't said
   to fail.
-- The wording of labels and messages, and all of the text report.
+- The wording of labels and messages, and the line numbers in them.
+- The job's name and the old reader's verdict in the JSON, and all of the text report.
 
 No proof says which jobs are refused, or that a valid one is accepted. Nor does one cover the rest of
 the list to recheck: its order, a doubtful `FIX`, `DEL` or `CODE`, a missing `END`, which item each
