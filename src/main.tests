@@ -965,3 +965,78 @@ test "a peg that's deleted stays a control point, and is to be rechecked" with s
     """
   expect_report(input, expected, exit_code: 1)
 }
+
+test "a peg's shot that's corrected after its PEG is to be rechecked" with scenarios {
+  input = """
+    JOB,Late correction
+    CTL,A,100.000,200.000,50.000
+    CTL,B,100.000,250.000,50.000
+    STN,A,1.500,B,0.0000
+    POLE,1.800
+    PT,1,90.0000,90.0000,10.000,LEVEL
+    PEG,K,1
+    STN,K,1.500,A,0.0000
+    PT,2,90.0000,90.0000,5.000,LEVEL
+    PEG,L,2
+    STN,L,1.500,K,0.0000
+    PT,3,90.0000,90.0000,5.000,FIND
+    FIX,1,1,2.300
+    END
+    """
+  expected = """
+    Job: Late correction
+    Old reader: not compared, since the instrument was moved
+
+    Recheck before backfilling: 1
+      line 13: point 1 had its level corrected after it was made a control point
+
+    Features: 0
+
+    Standing alone: 3
+        point         east        north     level  code
+            1      110.000      200.000    49.200  LEVEL
+            2      110.000      205.000    49.400  LEVEL
+            3      105.000      205.000    49.100  FIND
+
+    Canceled: 0
+    """
+  expect_report(input, expected, exit_code: 1)
+}
+
+test "a FIX lists each peg whose level it changes, once, in the order shot" with scenarios {
+  input = """
+    JOB,Several pegs
+    CTL,A,100.000,200.000,50.000
+    CTL,B,100.000,250.000,50.000
+    STN,A,1.500,B,0.0000
+    POLE,1.800
+    PT,7,90.0000,90.0000,10.000,LEVEL
+    PT,2,0.0000,90.0000,10.000,LEVEL
+    PT,3,180.0000,90.0000,10.000,LEVEL
+    PT,4,270.0000,90.0000,10.000,LEVEL
+    FIX,3,3,2.000
+    PEG,K,2
+    PEG,L,7
+    PEG,M,7
+    PEG,N,3
+    DEL,2
+    FIX,2,9,2.000
+    FIX,2,7,2.000
+    END
+    """
+  expected = `{"job":"Several pegs","old_reader":"not compared, since a height was corrected",`
+    + `"recheck":["line 15: point 2 was deleted after it was made a control point",`
+    + `"line 16: the height correction for points 2 to 9 doesn't name a range of `
+    + `points that were already shot",`
+    + `"line 16: point 7 had its level corrected after it was made a control point",`
+    + `"line 16: point 2 had its level corrected after it was made a control point"],`
+    + `"features":[],`
+    + `"alone":[{"number":7,"east":110.000,"north":200.000,"level":49.500,"code":"LEVEL"},`
+    + `{"number":3,"east":100.000,"north":190.000,"level":49.500,"code":"LEVEL"},`
+    + `{"number":4,"east":90.000,"north":200.000,"level":49.500,"code":"LEVEL"}],`
+    + `"canceled":[{"number":2,"east":100.000,"north":210.000,"level":49.500,"code":"LEVEL"}]}`
+  with_tool(() => {
+    expect run_command("--json", input: "{input}\n")
+      == CommandResult { exit_code: 1, stdout: "{expected}\n" }
+  })
+}
