@@ -115,6 +115,17 @@ spec fn lists_deleted_pegs(items: [recheck.Item], found: [Record]) -> Bool {
   }
 }
 
+// Each peg's point still has the figures that its control point was given, or else it's listed.
+spec fn lists_corrected_pegs(items: [recheck.Item], found: [Record]) -> Bool {
+  opaque
+
+  every at, record in found {
+    if record is :peg(_, number) and figures(found, number) != figures(found[..at], number) {
+      items.any(item => item is :corrected_peg(_, named) and named == number)
+    }
+  }
+}
+
 spec fn shot_indexes(found: [Record]) -> [Int] {
   range_list(0, found.size).filter(at => found.get(at) is some(:shot(_)))
 }
@@ -209,6 +220,7 @@ pub fn Job.parse(text: Str) -> Job {
   claim if succeeds { result.name is not none }
   claim if succeeds { lists_zero_distances(result.to_recheck, result.records) }
   claim if succeeds { lists_deleted_pegs(result.to_recheck, result.records) }
+  claim if succeeds { lists_corrected_pegs(result.to_recheck, result.records) }
 
   // A PEG that came next would get just the figures that its point has now.
   claim if succeeds {
@@ -227,6 +239,7 @@ pub fn Job.parse(text: Str) -> Job {
     invariant has_latest_settings(job)
     invariant has_latest_figures(job)
     invariant lists_deleted_pegs(job.to_recheck, job.records)
+    invariant lists_corrected_pegs(job.to_recheck, job.records)
 
     if line.is_blank() { continue }
     spec before = job
@@ -300,6 +313,15 @@ fn Job.add(edit self, record: Record, line: Int) {
   }
 
   claim every item in old @to_recheck { @to_recheck.has(item) }
+
+  // No record changes the level of a peg's point without that being listed, with its line.
+  claim if succeeds {
+    every i, point in old @points {
+      if was_pegged(old @records, point.number) and @points[i].level() != point.level() {
+        @to_recheck.has(:corrected_peg(line, point.number))
+      }
+    }
+  }
 
   if @has_ended { fail BadRecord { reason: "there's a record after END" } }
   if (@name is none) != (record is :job(_)) {

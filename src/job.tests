@@ -188,3 +188,37 @@ test "each DEL of a peg's point is listed once, however many names it has" {
     "line 13: point 1 was deleted after it was made a control point",
   ]
 }
+
+type Small = Int where 0 <= it <= 3
+type Later = peg(Small) | correction(first: Small, last: Small, pole: Small) | deletion(Small)
+
+// The shots may be numbered in any order. Each record is judged by the levels before and after it.
+test "just the changes to the level of a peg's point are listed, in the order shot" (
+  numbers: [Small],
+  later: [Later],
+) {
+  order = Set.of(numbers.map(number => Int(number)) + [2, 0, 3, 1]).keys()
+  var text = set_up + shots(order)
+  var pegs = Set<Int>(), expected = List<recheck.Item>()
+  for step in later {
+    before = Job.parse(text).points
+    line = text.count("\n") + 1
+    match step {
+      :peg(number) if before.any(point => point.number == number and point.is_deleted) => continue
+      :peg(number) => {
+        text.add("PEG,K{line},{number}\n")
+        pegs.add(number)
+      }
+      :correction(first, last, pole) => text.add("FIX,{first},{last},{pole - 1}.8\n")
+      :deletion(number) => text.add("DEL,{number}\n")
+    }
+
+    for at, point in Job.parse(text).points {
+      if pegs.has(point.number) and point.level() != before[at].level() {
+        expected.push(:corrected_peg(line, point.number))
+      }
+    }
+  }
+
+  expect Job.parse(text).to_recheck.filter(item => item is :corrected_peg(_, _)) == expected
+}

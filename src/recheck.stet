@@ -5,6 +5,7 @@ import ./records { HeightCorrection }
 
 pub type Item =
   | doubtful_correction(line: Int, HeightCorrection)
+  | corrected_peg(line: Int, number: Size)
   | nothing_to_delete(line: Int, number: Size)
   | deleted_peg(line: Int, number: Size)
   | nothing_to_recode(line: Int, number: Size)
@@ -22,6 +23,9 @@ pub fn Item.message(self) -> Text {
     :doubtful_correction(line, correction) => {
       "line {line}: the height correction for points {correction.first} to {correction.last} "
         + "doesn't name a range of points that were already shot"
+    }
+    :corrected_peg(line, number) => {
+      "line {line}: point {number} had its level corrected after it was made a control point"
     }
     :nothing_to_delete(line, number) => {
       "line {line}: point {number} wasn't deleted, since it hadn't been shot"
