@@ -1,11 +1,7 @@
 # Notes
 
 ## Open questions
-- Should a `FIX` that covers a peg's shot, and comes after its `PEG`, be listed to recheck? A peg is to
-  have its point's figures "as the report shows them", but moving it would change the levels of
-  points that the `FIX` doesn't cover, against rule 2. So the point's level is corrected, and the
-  control point and the shots taken from it keep theirs, as with a `CTL` typed at that line. Those
-  levels are then out by the correction, and nothing says so, since no such item was asked for.
+None.
 
 ## Rules that must always hold
 1. No point is lost or counted twice: each is in one feature, stands alone or is listed as canceled.
@@ -26,6 +22,8 @@
 11. Shots taken from a peg, or with a peg as the backsight, are placed just as they would be with a
     `CTL` record of the same figures.
 12. A job with no `PEG` gets the same report and JSON as it did before there were pegs.
+13. No `FIX` changes the level of a peg's point after its `PEG` without that being on the list to
+    recheck.
 
 ## Other rules
 - The record format is the one that legacy/fieldbook.py defines.
@@ -40,6 +38,9 @@
 - A shot may be a peg under several names, or if its outline is canceled, or its distance is 0.
 - Every `DEL` of a point after a `PEG` of it is one item to recheck, even if it's a repeat, the peg was
   never used, or a `CTL` had already given that name the same figures.
+- A `FIX` lists each peg's point whose level it changes once, in the order shot, after any item about
+  its range. That's so even if the point is deleted, the peg was never used, or the `FIX` puts back the
+  level that the peg was given.
 - The pole height carries over when the instrument moves.
 - Where height corrections overlap, the later one wins. One whose ends aren't both earlier points, in
   order, still corrects the earlier points in its range, and is to be rechecked.

@@ -39,7 +39,8 @@ A peg has the east, north and level that the report would show for its point if 
 `PEG`. The shot may have any code, and is joined and shown as usual. The job is refused if that point
 hasn't been shot or is already deleted, or if the name has other coordinates. A later `DEL` cancels the
 point and is listed to recheck, but the control point stays. **Put any `FIX` of a peg's shot before its
-`PEG`.** A later one corrects that point, but not the control point or the shots taken from it.
+`PEG`.** A later one corrects that point, and is listed to recheck if that changes its level. But the
+control point and the shots taken from it keep their levels, and the list doesn't name those shots.
 
 Every rule goes by a corrected code, as if it had been typed at the shot, so later points may join
 differently. A deleted point stays deleted. Where the text differs from what was typed, the report
@@ -95,7 +96,9 @@ code. That the text report shows the same results is only tested.
 - Shots from a peg, or with a peg as the backsight, are placed from those figures by the same rule as
   from a `CTL`'s.
 - No later record moves or removes a control point. So if a `FIX` corrects a peg's shot after its
-  `PEG`, the levels taken from that peg stay wrong, and nothing is listed to recheck.
+  `PEG`, the levels taken from that peg stay as they were.
+- No record changes the level of a point that an earlier `PEG` named without that being on the list to
+  recheck. So at the end, each peg's point has the figures that it had at its `PEG`, or is listed.
 - Each `DEL` of a point that an earlier `PEG` named is on the list to recheck.
 
 **Joining**
@@ -164,8 +167,8 @@ The proofs take these as given, so a mistake in one would leave them true:
 No proof says which jobs are refused, or that a valid one is accepted. Nor does one cover the rest of
 the list to recheck: its order, a doubtful `FIX`, `DEL` or `CODE`, a missing `END`, which item each
 doubtful code gets, that a line with a length isn't listed for its shape, and that no other point is
-listed as a deleted start, as a deleted peg or for a distance of 0. The tests try these on examples
-and on generated jobs. They compare generated jobs with ones whose corrected codes were typed at the
+listed as a deleted start, as a deleted or corrected peg or for a distance of 0. The tests try these on
+examples and on generated jobs. They compare generated jobs with ones whose corrected codes were typed at the
 shot, and with ones where each `PEG` is a `CTL` that's copied from the report so far.
 test/site_test.py also surveys made-up sites of up to 100,000 points with the old writer, and checks
 the results against where the points really are.

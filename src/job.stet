@@ -249,6 +249,7 @@ pub fn Job.parse(text: Str) -> Job {
 
     proof one_more_record(before, job, job.records[job.records.size - 1])
     proof deleted_peg_is_listed(before, job, job.records[job.records.size - 1], index + 1)
+    proof corrected_peg_is_listed(before, job, job.records[job.records.size - 1], index + 1)
   }
 
   if job.name is none { fail BadLine { number: 1, reason: "there are no records" } }
@@ -258,7 +259,7 @@ pub fn Job.parse(text: Str) -> Job {
   // Only now is it known which shots are deleted.
   job.to_recheck.append(zero_distances(job.points))
   proof zero_distances_are_listed(job.to_recheck, job.records, job.points)
-  proof deleted_pegs_stay_listed(listed, job.to_recheck, job.records)
+  proof items_stay_listed(listed, job.to_recheck, job.records)
   job
 }
 
@@ -445,12 +446,31 @@ fn Job.correct_height(edit self, correction: HeightCorrection, line: Int) {
     is_updated((old @points)[at], point, :correction(correction))
   }
 
+  claim every at, point in old @points {
+    if @pegs.has(point.number) and @points[at].pole != point.pole {
+      @to_recheck.has(:corrected_peg(line, point.number))
+    }
+  }
+
   HeightCorrection { first, last, pole } = correction
   if first > last or not @indexes.has(first) or not @indexes.has(last) {
     @to_recheck.push(:doubtful_correction(line, correction))
   }
 
-  for index in @indexes_between(first, last) { @points[index].pole = pole }
+  var changed_pegs = List<Size>()
+  for index in @indexes_between(first, last) {
+    invariant every at, point in old @points {
+      if @pegs.has(point.number) and @points[at].pole != point.pole { changed_pegs.has(at) }
+    }
+
+    edit point = @points[index]
+    if point.pole != pole and @pegs.has(point.number) { changed_pegs.push(index) }
+    point.pole = pole
+  }
+
+  // Points are found in the order of their numbers, but listed in the order shot.
+  changed_pegs.sort()
+  @to_recheck.append(changed_pegs.map(at => recheck.Item.corrected_peg(line, @points[at].number)))
 }
 
 // Where the points that are numbered from `first` to `last` are in `points`.

@@ -140,10 +140,12 @@ test "a peg takes a height correction that comes before its PEG" {
   expect levels(shots([1]) + "FIX,1,1,-2\nPEG,D,1\n" + from_peg) == "53.500 53.500"
 }
 
-test "a height correction after a PEG changes only the points that it covers" {
-  peg = shots([1]) + "PEG,D,1\n"
-  records = each(peg + "FIX,1,1,2\n" + from_peg, peg + from_peg + "FIX,1,1,2\n") + "END"
-  expect levels(records) == "49.500 49.700" and messages(records) == []
+test "a height correction after a PEG changes only the points that it covers, and is listed" {
+  (later, line) = each(("FIX,1,1,2\n" + from_peg, 9), (from_peg + "FIX,1,1,2\n", 12))
+  records = shots([1]) + "PEG,D,1\n" + later + "END"
+  expect levels(records) == "49.500 49.700"
+  expect messages(records)
+    == ["line {line}: point 1 had its level corrected after it was made a control point"]
 }
 
 test "a peg can't be used before its PEG, or from its own position" {

@@ -185,6 +185,7 @@ test "a PEG gives the same survey as a CTL that's copied from the report so far"
   // Few generated jobs would shoot from a peg by chance.
   text = job_text([Step.line(0)] + earlier + [Step.peg(3), :move_by_peg(7, is_backsight)] + later)
   pegged = Survey(Job.parse(text))
-  to_recheck = pegged.to_recheck.filter(item => item is not :deleted_peg(_, _))
+  to_recheck =
+    pegged.to_recheck.filter(item => item is not (:deleted_peg(_, _) | :corrected_peg(_, _)))
   expect Survey { ..pegged, to_recheck } == Survey(Job.parse(with_typed_controls(text)))
 }

@@ -37,6 +37,7 @@ for records in [
     SHOT + "CTL,C{n},5,5,0\nSTN,C{n},2,B,0\nPOLE,1\n",
     SHOT + "PEG,C{n},{n}\nSTN,C{n},2,B,0\n",
     SHOT + "PEG,C{n},{n}\nDEL,{n}\n",
+    SHOT + "PEG,C{n},{n}\nFIX,{n},{n},1\n",
     "PT,{n},0,90,4,W{n} ST\n",
     "PT,{n},0,90,4,W1\n",
     "PT,{n},0,90,4,W1 CL\n",

@@ -86,7 +86,29 @@ proof fn deleted_peg_is_listed(before: Job, after: Job, record: Record, line: In
   claim lists_deleted_pegs(after.to_recheck, after.records)
 }
 
-proof fn deleted_pegs_stay_listed(before: [recheck.Item], after: [recheck.Item], found: [Record]) {
-  require lists_deleted_pegs(before, found), every item in before { after.has(item) }
-  claim lists_deleted_pegs(after, found)
+proof fn corrected_peg_is_listed(before: Job, after: Job, record: Record, line: Int) {
+  require after.records == before.records + [record]
+  require has_latest_figures(before), has_latest_figures(after)
+  require lists_corrected_pegs(before.to_recheck, before.records)
+  require every item in before.to_recheck { after.to_recheck.has(item) }
+  require after.points.size >= before.points.size
+  require every i in 0..before.points.size { is_updated(before.points[i], after.points[i], record) }
+  require every i, point in before.points {
+    if was_pegged(before.records, point.number) and after.points[i].level() != point.level() {
+      after.to_recheck.has(:corrected_peg(line, point.number))
+    }
+  }
+
+  claim lists_corrected_pegs(after.to_recheck, after.records)
+
+  prove every number in before.pegs {
+    figures(after.records, number) == figures(before.records, number)
+      or after.to_recheck.has(:corrected_peg(line, number))
+  }
+}
+
+proof fn items_stay_listed(before: [recheck.Item], after: [recheck.Item], found: [Record]) {
+  require lists_deleted_pegs(before, found), lists_corrected_pegs(before, found)
+  require every item in before { after.has(item) }
+  claim lists_deleted_pegs(after, found), lists_corrected_pegs(after, found)
 }
