@@ -383,7 +383,8 @@ test "a correction to an upturned pole changes only the level that it covers" wi
     Job: Arch corrected
     Old reader: not compared, since a height was corrected
 
-    Recheck before backfilling: 0
+    Recheck before backfilling: 1
+      line 9: point 3 goes back to the pole height that was just corrected
 
     Features: 0
 
@@ -395,7 +396,7 @@ test "a correction to an upturned pole changes only the level that it covers" wi
 
     Canceled: 0
     """
-  expect_report(input, expected, exit_code: 0)
+  expect_report(input, expected, exit_code: 1)
 }
 
 test "a negative instrument height refuses the job" with scenarios {
@@ -512,7 +513,8 @@ test "a deleted end reopens a line, which has a length" with scenarios {
     Job: Reopened
     Old reader: not compared, since a height was corrected
 
-    Recheck before backfilling: 3
+    Recheck before backfilling: 4
+      line 13: point 5 goes back to the pole height that was just corrected
       W1 from point 6 has no start code, so earlier points may be missing
       W1 from point 1 runs on past the deleted start at point 3, so it may be two outlines
       W1 from point 6 was never closed
@@ -1039,4 +1041,93 @@ test "a FIX lists each peg whose level it changes, once, in the order shot" with
     expect run_command("--json", input: "{input}\n")
       == CommandResult { exit_code: 1, stdout: "{expected}\n" }
   })
+}
+
+test "a shot that goes back to a pole height that was just corrected is to be rechecked"
+    with scenarios {
+  input = """
+    JOB,Pole left up
+    CTL,A,100.000,200.000,50.000
+    CTL,B,100.000,250.000,50.000
+    STN,A,1.500,B,0.0000
+    POLE,1.800
+    PT,1,0.0000,90.0000,1.000,LEVEL
+    PT,2,0.0000,90.0000,2.000,LEVEL
+    FIX,1,2,2.300
+    PT,3,0.0000,90.0000,3.000,LEVEL
+    PT,4,0.0000,90.0000,4.000,LEVEL
+    FIX,4,4,2.300
+    DEL,4
+    STN,B,1.500,A,0.0000
+    PT,5,0.0000,90.0000,5.000,LEVEL
+    FIX,5,5,2.300
+    END
+    """
+  expected = """
+    Job: Pole left up
+    Old reader: not compared, since the instrument was moved
+
+    Recheck before backfilling: 2
+      line 9: point 3 goes back to the pole height that was just corrected
+      line 14: point 5 goes back to the pole height that was just corrected
+
+    Features: 0
+
+    Standing alone: 4
+        point         east        north     level  code
+            1      100.000      201.000    49.200  LEVEL
+            2      100.000      202.000    49.200  LEVEL
+            3      100.000      203.000    49.700  LEVEL
+            5      100.000      245.000    49.200  LEVEL
+
+    Canceled: 1
+        point         east        north     level  code
+            4      100.000      204.000    49.200  LEVEL (deleted)
+    """
+  expect_report(input, expected, exit_code: 1)
+}
+
+test "no shot goes back after a POLE, or if the one before it wasn't left corrected"
+    with scenarios {
+  input = """
+    JOB,Pole given again
+    CTL,A,100.000,200.000,50.000
+    CTL,B,100.000,250.000,50.000
+    STN,A,1.500,B,0.0000
+    POLE,1.800
+    PT,1,0.0000,90.0000,1.000,LEVEL
+    FIX,1,1,-1.300
+    POLE,1.800
+    PT,2,0.0000,90.0000,2.000,LEVEL
+    POLE,2.000
+    FIX,2,2,2.300
+    PT,3,0.0000,90.0000,3.000,LEVEL
+    PT,4,0.0000,90.0000,4.000,LEVEL
+    FIX,3,3,2.300
+    PT,5,0.0000,90.0000,5.000,LEVEL
+    FIX,5,5,2.300
+    FIX,5,5,2.000
+    PT,6,0.0000,90.0000,6.000,LEVEL
+    END
+    """
+  expected = """
+    Job: Pole given again
+    Old reader: not compared, since the pole height was changed
+
+    Recheck before backfilling: 0
+
+    Features: 0
+
+    Standing alone: 6
+        point         east        north     level  code
+            1      100.000      201.000    52.800  LEVEL
+            2      100.000      202.000    49.200  LEVEL
+            3      100.000      203.000    49.200  LEVEL
+            4      100.000      204.000    49.500  LEVEL
+            5      100.000      205.000    49.500  LEVEL
+            6      100.000      206.000    49.500  LEVEL
+
+    Canceled: 0
+    """
+  expect_report(input, expected, exit_code: 0)
 }
