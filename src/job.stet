@@ -126,6 +126,29 @@ spec fn lists_corrected_pegs(items: [recheck.Item], found: [Record]) -> Bool {
   }
 }
 
+// A shot is listed if no POLE has come since the one before it, and yet their pole heights differ.
+spec fn lists_doubtful_poles(items: [recheck.Item], found: [Record]) -> Bool {
+  opaque
+
+  every at, record in found {
+    if record is :shot(shot) and is_pole_in_doubt(found[..at]) {
+      items.any(item => item is :doubtful_pole(_, named) and named == shot.number)
+    }
+  }
+}
+
+spec fn is_pole_in_doubt(found: [Record]) -> Bool {
+  latest_shot_since_pole(found) is some(number) and pole_of(found, number) != latest_pole(found)
+}
+
+spec fn latest_shot_since_pole(found: [Record]) -> Size? {
+  match try found.last() {
+    :shot(shot) => shot.number
+    :pole(_) => none
+    else => latest_shot_since_pole(found[..found.size - 1])
+  }
+}
+
 spec fn shot_indexes(found: [Record]) -> [Int] {
   range_list(0, found.size).filter(at => found.get(at) is some(:shot(_)))
 }
@@ -221,6 +244,7 @@ pub fn Job.parse(text: Str) -> Job {
   claim if succeeds { lists_zero_distances(result.to_recheck, result.records) }
   claim if succeeds { lists_deleted_pegs(result.to_recheck, result.records) }
   claim if succeeds { lists_corrected_pegs(result.to_recheck, result.records) }
+  claim if succeeds { lists_doubtful_poles(result.to_recheck, result.records) }
 
   // A PEG that came next would get just the figures that its point has now.
   claim if succeeds {
@@ -240,6 +264,7 @@ pub fn Job.parse(text: Str) -> Job {
     invariant has_latest_figures(job)
     invariant lists_deleted_pegs(job.to_recheck, job.records)
     invariant lists_corrected_pegs(job.to_recheck, job.records)
+    invariant lists_doubtful_poles(job.to_recheck, job.records)
 
     if line.is_blank() { continue }
     spec before = job

@@ -224,3 +224,38 @@ test "just the changes to the level of a peg's point are listed, in the order sh
 
   expect Job.parse(text).to_recheck.filter(item => item is :corrected_peg(_, _)) == expected
 }
+
+// A correction or a deletion counts back from the latest shot.
+type PoleStep = shot | pole(Small) | correction(Small, Small, pole: Small) | deletion(Small) | move
+
+// Every shot reads the same, so only their pole heights can give two of them different levels.
+test "a shot is listed just if it makes a step in level ground that no POLE explains" (
+  steps: [PoleStep],
+) {
+  var text = set_up + shots([1, 2, 3, 4]), count = 4, has_new_pole = false
+  var expected = List<recheck.Item>()
+  for step in steps {
+    match step {
+      :shot => {
+        count += 1
+        text.add(shots([count]))
+        points = Job.parse(text).points
+        if not has_new_pole and points[count - 1].level() != points[count - 2].level() {
+          expected.push(:doubtful_pole(text.count("\n"), count))
+        }
+
+        has_new_pole = false
+      }
+      :pole(height) => {
+        text.add("POLE,{height - 1}.8\n")
+        has_new_pole = true
+      }
+      :correction(first, last, pole) =>
+        text.add("FIX,{count - first},{count - last},{pole - 1}.8\n")
+      :deletion(back) => text.add("DEL,{count - back}\n")
+      :move => text.add("STN,A,1.5,C,0\n")
+    }
+  }
+
+  expect Job.parse(text).to_recheck.filter(item => item is :doubtful_pole(_, _)) == expected
+}

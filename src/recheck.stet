@@ -6,6 +6,7 @@ import ./records { HeightCorrection }
 pub type Item =
   | doubtful_correction(line: Int, HeightCorrection)
   | corrected_peg(line: Int, number: Size)
+  | doubtful_pole(line: Int, number: Size)
   | nothing_to_delete(line: Int, number: Size)
   | deleted_peg(line: Int, number: Size)
   | nothing_to_recode(line: Int, number: Size)
@@ -26,6 +27,9 @@ pub fn Item.message(self) -> Text {
     }
     :corrected_peg(line, number) => {
       "line {line}: point {number} had its level corrected after it was made a control point"
+    }
+    :doubtful_pole(line, number) => {
+      "line {line}: point {number} goes back to the pole height that was just corrected"
     }
     :nothing_to_delete(line, number) => {
       "line {line}: point {number} wasn't deleted, since it hadn't been shot"

@@ -70,7 +70,7 @@ test "just the shots with no reading that aren't deleted are listed, in order" (
 table place_on_list(item: recheck.Item) -> Int {
   :doubtful_correction(_, _) or :nothing_to_recode(_, _) => 1
   :nothing_to_delete(_, _) or :deleted_peg(_, _)         => 1
-  :corrected_peg(_, _)                                   => 1
+  :corrected_peg(_, _) or :doubtful_pole(_, _)           => 1
   :no_end_record                                         => 2
   :zero_distance(_)                                      => 3
   :unknown_code(_, _)                                    => 4
