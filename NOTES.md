@@ -21,8 +21,7 @@ None.
     shot would have, and changes no position or level.
 11. Shots taken from a peg, or with a peg as the backsight, are placed just as they would be with a
     `CTL` record of the same figures.
-12. A job with no `PEG` gets the same report and JSON as it did before there were pegs.
-13. No `FIX` changes the level of a peg's point after its `PEG` without that being on the list to
+12. No `FIX` changes the level of a peg's point after its `PEG` without that being on the list to
     recheck.
 
 ## Other rules
@@ -42,6 +41,9 @@ None.
   its range. That's so even if the point is deleted, the peg was never used, or the `FIX` puts back the
   level that the peg was given.
 - The pole height carries over when the instrument moves.
+- A shot that goes back to a corrected pole height is listed even if it or the shot before it is
+  deleted, or the instrument moved between them. No later record takes it off the list, and a `FIX`
+  that comes after it never puts it there.
 - Where height corrections overlap, the later one wins. One whose ends aren't both earlier points, in
   order, still corrects the earlier points in its range, and is to be rechecked.
 - A missing `END`, and a `DEL` or a `CODE` of a point that hasn't been shot, are to be rechecked. The

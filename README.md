@@ -35,6 +35,12 @@ decimal degrees to 4. Horizontal angles run clockwise, and a zenith angle of 90 
 The instrument writes a distance of 0 when it gets no reading. Such a shot is placed at the instrument
 and joined like any other, but it's listed to recheck, whatever its code, unless a `DEL` deletes it.
 
+**After a `FIX` of the latest shot, give a `POLE`,** even if the pole has been put back. A shot is
+listed to recheck if, at its line, the shot just before it has been corrected to a height other than
+the one in force, and no `POLE` came between the two shots. Its level still goes by the `POLE` in force.
+Only that shot is listed, though those after it may be just as wrong. Nothing is listed if the `FIX`
+leaves out the latest shot, or if any `POLE` came between the shots, even one before the `FIX`.
+
 A peg has the east, north and level that the report would show for its point if the job ended at the
 `PEG`. The shot may have any code, and is joined and shown as usual. The job is refused if that point
 hasn't been shot or is already deleted, or if the name has other coordinates. A later `DEL` cancels the
@@ -85,6 +91,8 @@ code. That the text report shows the same results is only tested.
   corrects the point, or else in the latest `POLE` before its shot.
 - A `FIX` changes only the levels of the earlier points that it covers. If one of them is made a peg
   afterward, the peg and the shots from it take the corrected level.
+- A shot is on the list to recheck if, at its line, the shot just before it has a pole height other
+  than the one in force, and no `POLE` came between them.
 - A point's code is the one in the last `CODE` that corrects it, or else the one that was typed. A
   `CODE` changes no position or level, and what was typed is kept.
 - A point is deleted just if a later `DEL` names it.
@@ -167,8 +175,8 @@ The proofs take these as given, so a mistake in one would leave them true:
 No proof says which jobs are refused, or that a valid one is accepted. Nor does one cover the rest of
 the list to recheck: its order, a doubtful `FIX`, `DEL` or `CODE`, a missing `END`, which item each
 doubtful code gets, that a line with a length isn't listed for its shape, and that no other point is
-listed as a deleted start, as a deleted or corrected peg or for a distance of 0. The tests try these on
-examples and on generated jobs. They compare generated jobs with ones whose corrected codes were typed at the
+listed as a deleted start, as a deleted or corrected peg, for its pole height or for a distance of 0.
+The tests try these on examples and on generated jobs. They compare generated jobs with ones whose corrected codes were typed at the
 shot, and with ones where each `PEG` is a `CTL` that's copied from the report so far.
 test/site_test.py also surveys made-up sites of up to 100,000 points with the old writer, and checks
 the results against where the points really are.

@@ -11,6 +11,7 @@ PT,5,21.8014,90.0000,5.385,W1 ST
 PT,6,38.6598,90.0000,6.403,P1
 PT,7,30.9638,90.0000,5.831,P1 CL
 FIX,6,7,2.300
+POLE,1.800
 PT,8,18.4349,90.0000,6.325,FIND coin
 STN,B,1.600,A,270.0000
 POLE,2.100

@@ -49,6 +49,7 @@ pub type Job {
   pegs: Set<Size> = Set(),  // the numbers of the points that were made control points
   instrument: Instrument? = none,
   pole: PoleHeight? = none,
+  has_shot_since_pole: Bool = false,
 }
   // What decides whether a job is clean is true of its records.
   claim every setup: Setup { @setups.has(setup) == @records.has(:setup(setup)) }
@@ -262,6 +263,7 @@ pub fn Job.parse(text: Str) -> Job {
     invariant are_points_of(job.records, job.points)
     invariant has_latest_settings(job)
     invariant has_latest_figures(job)
+    invariant has_latest_shot(job)
     invariant lists_deleted_pegs(job.to_recheck, job.records)
     invariant lists_corrected_pegs(job.to_recheck, job.records)
     invariant lists_doubtful_poles(job.to_recheck, job.records)
@@ -272,9 +274,13 @@ pub fn Job.parse(text: Str) -> Job {
       fail BadLine { number: index + 1, reason: e.reason }
     }
 
-    proof one_more_record(before, job, job.records[job.records.size - 1])
-    proof deleted_peg_is_listed(before, job, job.records[job.records.size - 1], index + 1)
-    proof corrected_peg_is_listed(before, job, job.records[job.records.size - 1], index + 1)
+    spec record = job.records[job.records.size - 1]
+    proof settings_stay_latest(before, job, record)
+    proof figures_stay_latest(before, job, record)
+    proof one_more_record(before, job, record)
+    proof deleted_peg_is_listed(before, job, record, index + 1)
+    proof corrected_peg_is_listed(before, job, record, index + 1)
+    proof doubtful_pole_is_listed(before, job, record, index + 1)
   }
 
   if job.name is none { fail BadLine { number: 1, reason: "there are no records" } }
@@ -325,6 +331,15 @@ fn Job.add(edit self, record: Record, line: Int) {
 
   claim if record is not :setup(_) { identical(@instrument, old @instrument) }
 
+  claim if succeeds {
+    @has_shot_since_pole
+      == (record is :shot(_) or (old @has_shot_since_pole and record is not :pole(_)))
+  }
+
+  claim if succeeds and record is :shot(shot) and (old self).is_pole_in_doubt() {
+    @to_recheck.has(:doubtful_pole(line, shot.number))
+  }
+
   claim if succeeds { @records == old @records + [record] }
   claim if succeeds {
     every name: Text { is_control_updated(old self, self, name, record) }
@@ -367,9 +382,10 @@ fn Job.add(edit self, record: Record, line: Int) {
     }
     :pole(height) => {
       @pole = height
+      @has_shot_since_pole = false
       @pole_heights.add(height)
     }
-    :shot(shot) => @add_shot(shot)
+    :shot(shot) => @add_shot(shot, line)
     :correction(correction) => {
       @correct_height(correction, line)
       @has_height_corrections = true
@@ -448,7 +464,7 @@ fn Job.set_up(self, setup: Setup) -> Instrument {
     else fail BadRecord { reason: "the backsight is at the instrument's own position" }
 }
 
-fn Job.add_shot(edit self, shot: Shot) {
+fn Job.add_shot(edit self, shot: Shot, line: Int) {
   setup = @instrument else fail bad_point(shot.number, "comes before any STN record")
   pole = @pole else fail bad_point(shot.number, "comes before any POLE record")
   prism =
@@ -456,10 +472,15 @@ fn Job.add_shot(edit self, shot: Shot) {
 
   // A correction couldn't tell two points with one number apart.
   if @indexes.has(shot.number) { fail bad_point(shot.number, "was already shot") }
+  if @is_pole_in_doubt() { @to_recheck.push(:doubtful_pole(line, shot.number)) }
+  @has_shot_since_pole = true
   _ = @indexes.put(shot.number, @points.size)
   has_zero_distance = shot.distance == 0
   @points.push(Point { number: shot.number, code: shot.code, prism, pole, has_zero_distance })
 }
+
+// With no POLE since the latest shot, only a FIX can have given that shot another height.
+fn Job.is_pole_in_doubt(self) -> Bool { @has_shot_since_pole and @points.last()?.pole != @pole }
 
 fn bad_point(number: Size, problem: Str) -> BadRecord {
   BadRecord { reason: "point {number} {problem}" }

@@ -79,7 +79,8 @@ test "a level is the prism's less the pole height, of either sign" (
   records = "POLE,{entered}\n" + shots([1, 2]) + "FIX,2,2,{corrected}\n" + shots([3]) + "END"
   expect places(records)
     == [entered, corrected, entered][..].map(pole => "100.000 204.000 {prism - pole}")
-  expect messages(records) == []
+  gone_back = "line 11: point 3 goes back to the pole height that was just corrected"
+  expect messages(records) == if corrected == entered { [] } else { [gone_back] }
 }
 
 test "a height correction goes by number, across moves and changes of pole" {
@@ -97,6 +98,7 @@ test "a height correction never reaches a point that's shot after it" {
   expect messages(records) == [
     "line 8: the height correction for points 1 to 2 doesn't name a range of points that were "
       + "already shot",
+    "line 9: point 2 goes back to the pole height that was just corrected",
   ]
 }
 

@@ -36,6 +36,7 @@ class Crew:
         self.job = fieldbook.Writer(io.StringIO(), "Made up")
         self.places, self.canceled, self.slips = {}, [], {}
         self.controls, self.pegs = dict(CONTROLS), []
+        self.gone_back = []  # the shots that follow a corrected one, with no POLE between
         for name, place in CONTROLS.items():
             self.job.control(name, *place)
         self.move()
@@ -67,7 +68,11 @@ class Crew:
 
     def change_pole(self):
         self.pole = self.either_way_up(self.rng.randint(100, 3000) / 1000)
+        self.state_pole()
+
+    def state_pole(self):
         self.job.pole(self.pole)
+        self.is_pole_in_doubt = False
 
     def either_way_up(self, height):
         return self.rng.choice([height, -height])
@@ -93,6 +98,9 @@ class Crew:
             self.slips[number] = typed
         if real_pole != self.pole:
             self.job.correct_pole(number, number, real_pole)
+            self.is_pole_in_doubt = True
+            if self.rng.random() < 0.5:
+                self.state_pole()
         return number
 
     def record(self, east, north, code, pole, level=None):
@@ -103,6 +111,9 @@ class Crew:
         zenith = math.degrees(math.acos((prism[2] - self.eye[2]) / distance))
         number = self.job.shot(self.bearing_to(prism) - self.zero, zenith, distance, code)
         self.places[number] = (east, north, level)
+        if self.is_pole_in_doubt:
+            self.gone_back.append(number)
+        self.is_pole_in_doubt = False
         return number
 
 
@@ -156,9 +167,12 @@ def check_site(seed, corner_counts, is_careful, fates=("good", "line")):
     command = [os.environ["PROGRAM"], "--json"]
     run = subprocess.run(command, input=crew.job.stream.getvalue(), capture_output=True, text=True)
     flawed = sum(area is None and length is None for _, _, area, length, _ in features)
-    assert run.returncode == (1 if flawed else 0), (seed, run.returncode, run.stderr)
+    listed = len(crew.gone_back) + flawed
+    assert run.returncode == (1 if listed else 0), (seed, run.returncode, run.stderr)
     survey = json.loads(run.stdout)
-    assert len(survey["recheck"]) == flawed, (seed, survey["recheck"])
+    assert len(survey["recheck"]) == listed, (seed, survey["recheck"])
+    for number, item in zip(crew.gone_back, survey["recheck"]):
+        assert f": point {number} goes back" in item, (seed, number, item)
     assert (survey["old_reader"] == "agrees") == is_careful, (seed, survey["old_reader"])
 
     def check_points(points, numbers):

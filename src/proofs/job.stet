@@ -14,6 +14,40 @@ spec fn has_latest_figures(job: Job) -> Bool {
   }
 }
 
+spec fn has_latest_shot(job: Job) -> Bool {
+  match latest_shot_since_pole(job.records) {
+    some(number) => job.has_shot_since_pole and job.points.last()?.number == number
+    none => not job.has_shot_since_pole
+  }
+}
+
+proof fn settings_stay_latest(before: Job, after: Job, record: Record) {
+  require after.records == before.records + [record]
+  require has_latest_settings(before), has_latest_figures(before)
+  require after.pole == if record is :pole(height) { some(height) } else { before.pole }
+  require if record is :setup(setup) {
+    before.set_up(setup) returns standing and identical(after.instrument, some(standing))
+  } else {
+    identical(after.instrument, before.instrument)
+  }
+
+  require every name: Text { is_control_updated(before, after, name, record) }
+  claim has_latest_settings(after)
+}
+
+// A shot adds its point, and the earlier points change only as the record says.
+spec fn are_points_updated(before: Job, after: Job, record: Record) -> Bool {
+  after.points.size == before.points.size + (if record is :shot(_) { 1 } else { 0 })
+    and (if record is :shot(shot) { is_placed(after.points[before.points.size], shot, before) })
+    and every i in 0..before.points.size { is_updated(before.points[i], after.points[i], record) }
+}
+
+proof fn figures_stay_latest(before: Job, after: Job, record: Record) {
+  require after.records == before.records + [record], are_points_updated(before, after, record)
+  require has_latest_settings(before), has_latest_figures(before)
+  claim has_latest_figures(after)
+}
+
 proof fn point_stays_as_recorded(
   before: Point,
   after: Point,
@@ -28,14 +62,7 @@ proof fn point_stays_as_recorded(
 proof fn one_more_record(before: Job, after: Job, record: Record) {
   require after.records == before.records + [record]
   require are_points_of(before.records, before.points), has_latest_settings(before)
-  require if record is :shot(shot) {
-    after.points.size == before.points.size + 1
-      and is_placed(after.points[before.points.size], shot, before)
-  } else {
-    after.points.size == before.points.size
-  }
-
-  require every i in 0..before.points.size { is_updated(before.points[i], after.points[i], record) }
+  require are_points_updated(before, after, record)
   claim are_points_of(after.records, after.points)
 
   spec count = before.records.size
@@ -91,8 +118,7 @@ proof fn corrected_peg_is_listed(before: Job, after: Job, record: Record, line: 
   require has_latest_figures(before), has_latest_figures(after)
   require lists_corrected_pegs(before.to_recheck, before.records)
   require every item in before.to_recheck { after.to_recheck.has(item) }
-  require after.points.size >= before.points.size
-  require every i in 0..before.points.size { is_updated(before.points[i], after.points[i], record) }
+  require are_points_updated(before, after, record)
   require every i, point in before.points {
     if was_pegged(before.records, point.number) and after.points[i].level() != point.level() {
       after.to_recheck.has(:corrected_peg(line, point.number))
@@ -107,8 +133,22 @@ proof fn corrected_peg_is_listed(before: Job, after: Job, record: Record, line: 
   }
 }
 
+proof fn doubtful_pole_is_listed(before: Job, after: Job, record: Record, line: Int) {
+  require after.records == before.records + [record]
+  require before.pole == latest_pole(before.records)
+  require has_latest_figures(before), has_latest_shot(before)
+  require lists_doubtful_poles(before.to_recheck, before.records)
+  require every item in before.to_recheck { after.to_recheck.has(item) }
+  require if record is :shot(shot) and before.is_pole_in_doubt() {
+    after.to_recheck.has(:doubtful_pole(line, shot.number))
+  }
+
+  claim lists_doubtful_poles(after.to_recheck, after.records)
+}
+
 proof fn items_stay_listed(before: [recheck.Item], after: [recheck.Item], found: [Record]) {
   require lists_deleted_pegs(before, found), lists_corrected_pegs(before, found)
-  require every item in before { after.has(item) }
+  require lists_doubtful_poles(before, found), every item in before { after.has(item) }
   claim lists_deleted_pegs(after, found), lists_corrected_pegs(after, found)
+  claim lists_doubtful_poles(after, found)
 }
