@@ -1131,3 +1131,136 @@ test "no shot goes back after a POLE, or if the one before it wasn't left correc
     """
   expect_report(input, expected, exit_code: 0)
 }
+
+test "a wall that's shot out of order keeps its length, and is to be rechecked" with scenarios {
+  input = """
+    JOB,Out of order
+    CTL,A,100.000,200.000,50.000
+    CTL,B,100.000,250.000,50.000
+    STN,A,1.500,B,0.0000
+    POLE,1.800
+    PT,1,33.0000,90.0000,1.000,W1 ST
+    PT,2,33.0000,90.0000,7.000,W1
+    PT,3,33.0000,90.0000,4.000,W1 EN
+    END
+    """
+  expected = """
+    Job: Out of order
+    Old reader: not compared, since there's something to recheck
+
+    Recheck before backfilling: 1
+      W1 from point 1 turns back at point 2, so it may have been shot out of order
+
+    Features: 1
+      W1, wall, line, length 8.999 m
+        point         east        north     level  code
+            1      100.545      200.839    49.700  W1 ST
+            2      103.812      205.871    49.700  W1
+            3      102.179      203.355    49.700  W1 EN
+
+    Standing alone: 0
+
+    Canceled: 0
+    """
+  expect_report(input, expected, exit_code: 1)
+}
+
+test "a line's first sharp corner is listed, in the order of the features" with scenarios {
+  input = """
+    JOB,Turns
+    CTL,A,100.000,200.000,50.000
+    CTL,B,100.000,250.000,50.000
+    STN,A,1.500,B,0.0000
+    POLE,1.800
+    PT,1,0.0000,90.0000,2.000,P1 ST
+    PT,2,45.0000,90.0000,1.414,W1 ST
+    PT,3,5.1944,90.0000,11.045,W1
+    PT,4,5.1944,90.0000,11.045,W1
+    PT,5,70.1035,90.0000,2.938,W1
+    PT,6,15.2551,90.0000,11.402,W1 EN
+    PT,7,84.2894,90.0000,10.050,T1 ST
+    PT,8,42.2737,90.0000,14.866,T1
+    PT,9,85.1412,90.0000,11.806,T1 EN
+    PT,10,87.1376,90.0000,20.025,W2 ST
+    PT,11,61.1892,90.0000,22.825,W2
+    PT,12,87.2073,90.0000,20.524,W2 CL
+    PT,13,0.0000,90.0000,20.000,W3 ST
+    PT,14,0.0000,90.0000,26.000,W3
+    PT,15,0.0000,90.0000,23.000,W3 EN
+    END
+    """
+  expected = """
+    Job: Turns
+    Old reader: not compared, since there's something to recheck
+
+    Recheck before backfilling: 3
+      P1 from point 1 was never closed
+      W1 from point 2 turns back at point 3, so it may have been shot out of order
+      W3 from point 13 crosses itself, where edge 13-14 meets edge 14-15
+
+    Features: 5
+      P1, pit, no area: it was never closed
+        point         east        north     level  code
+            1      100.000      202.000    49.700  P1 ST
+      W1, wall, line, length 30.157 m
+        point         east        north     level  code
+            2      101.000      201.000    49.700  W1 ST
+            3      101.000      211.000    49.700  W1
+            4      101.000      211.000    49.700  W1
+            5      102.763      201.000    49.700  W1
+            6      103.000      211.000    49.700  W1 EN
+      T1, trench edge, line, length 20.154 m
+        point         east        north     level  code
+            7      110.000      201.000    49.700  T1 ST
+            8      110.000      211.000    49.700  T1
+            9      111.764      201.000    49.700  T1 EN
+      W2, wall, area 2.500 m2
+        point         east        north     level  code
+           10      120.000      201.000    49.700  W2 ST
+           11      120.000      211.000    49.700  W2
+           12      120.500      201.000    49.700  W2 CL
+      W3, wall, line, no length: it crosses itself, where edge 13-14 meets edge 14-15
+        point         east        north     level  code
+           13      100.000      220.000    49.700  W3 ST
+           14      100.000      226.000    49.700  W3
+           15      100.000      223.000    49.700  W3 EN
+
+    Standing alone: 0
+
+    Canceled: 0
+    """
+  expect_report(input, expected, exit_code: 1)
+}
+
+test "a corner of just over 10 degrees isn't listed, and nor is a closed outline's" with scenarios {
+  input = """
+    JOB,Just wide enough
+    CTL,A,100.000,200.000,50.000
+    CTL,B,100.000,250.000,50.000
+    STN,A,1.500,B,0.0000
+    POLE,1.800
+    PT,1,84.2894,90.0000,10.050,T1 ST
+    PT,2,42.2737,90.0000,14.866,T1
+    PT,3,85.1412,90.0000,11.806,T1 EN
+    PT,4,87.1376,90.0000,20.025,W2 ST
+    PT,5,61.1892,90.0000,22.825,W2
+    PT,6,87.2073,90.0000,20.524,W2 CL
+    END
+    """
+  expected = `{"job":"Just wide enough","old_reader":"agrees",`
+    + `"recheck":[],`
+    + `"features":[{"label":"T1","kind":"trench","closed":false,"line":true,"length":20.154,`
+    + `"points":[{"number":1,"east":110.000,"north":201.000,"level":49.700,"code":"T1 ST"},`
+    + `{"number":2,"east":110.000,"north":211.000,"level":49.700,"code":"T1"},`
+    + `{"number":3,"east":111.764,"north":201.000,"level":49.700,"code":"T1 EN"}]},`
+    + `{"label":"W2","kind":"wall","closed":true,"area":2.500,"points":[{"number":4,`
+    + `"east":120.000,"north":201.000,"level":49.700,"code":"W2 ST"},`
+    + `{"number":5,"east":120.000,"north":211.000,"level":49.700,"code":"W2"},`
+    + `{"number":6,"east":120.500,"north":201.000,"level":49.700,"code":"W2 CL"}]}],`
+    + `"alone":[],`
+    + `"canceled":[]}`
+  with_tool(() => {
+    expect run_command("--json", input: "{input}\n")
+      == CommandResult { exit_code: 0, stdout: "{expected}\n" }
+  })
+}
