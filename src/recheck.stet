@@ -17,6 +17,7 @@ pub type Item =
   | no_start(outline: Text)
   | deleted_start(outline: Text, number: Size)
   | flawed_outline(outline: Text, Flaw)
+  | sharp_corner(outline: Text, number: Size)
   | old_reader(finding: Text)
 
 pub fn Item.message(self) -> Text {
@@ -50,6 +51,9 @@ pub fn Item.message(self) -> Text {
       "{outline} runs on past the deleted start at point {number}, so it may be two outlines"
     }
     :flawed_outline(outline, flaw) => "{outline} {flaw.text()}"
+    :sharp_corner(outline, number) => {
+      "{outline} turns back at point {number}, so it may have been shot out of order"
+    }
     :old_reader(finding) => "the old reader {finding}"
   }
 }

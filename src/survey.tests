@@ -1,5 +1,6 @@
 import ./report
-import ./sample_jobs { Step, Steps, job_text }
+import ./sample_jobs { Small, Step, Steps, job_text }
+import ./units { Angle, Meters, Position }
 
 table shots_in(step: Step) -> Int {
   :triangle(_) or :line(_)      => 3
@@ -76,7 +77,7 @@ table place_on_list(item: recheck.Item) -> Int {
   :unknown_code(_, _)                                    => 4
   :nothing_to_cancel(_, _) or :no_start(_)               => 5
   :deleted_start(_, _)                                   => 6
-  :flawed_outline(_, _)                                  => 7
+  :flawed_outline(_, _) or :sharp_corner(_, _)           => 7
   :old_reader(_)                                         => 8
 }
 
@@ -188,4 +189,66 @@ test "a PEG gives the same survey as a CTL that's copied from the report so far"
   to_recheck =
     pegged.to_recheck.filter(item => item is not (:deleted_peg(_, _) | :corrected_peg(_, _)))
   expect Survey { ..pegged, to_recheck } == Survey(Job.parse(with_typed_controls(text)))
+}
+
+// Shoots a wall on each bearing and at each distance in turn, with its points numbered from 1.
+fn wall_survey(shots: [(Angle, Meters)]) -> Survey {
+  var text = job_text([], has_end: false)
+  for at, (bearing, distance) in shots {
+    code = if at == 0 { "W1 ST" } else if at == shots.size - 1 { "W1 EN" } else { "W1" }
+    text.add("PT,{at + 1},{bearing},90,{distance},{code}\n")
+  }
+
+  Survey(Job.parse(text + "END\n"))
+}
+
+// A distance along a wall, in tenths of a meter.
+type Tenths = Int where 1 <= it <= 300
+
+test "a straight wall is listed just if it's shot out of order, and otherwise has its real length" (
+  bearing: Angle,
+  first: Tenths,
+  others: [Tenths],
+) {
+  places = [first] + others
+  span = (places.max() else first) - (places.min() else first)
+  if span == 0 { return }
+
+  survey = wall_survey(places.map(place => (bearing, Meters.units(100 * place))))
+  is_in_order = places.is_sorted() or places.reversed().is_sorted()
+  expect survey.to_recheck.size == if is_in_order { 0 } else { 1 }
+  if is_in_order {
+    expect survey.features[0].extent is :length(length) and (length.units - 100 * span).abs() <= 2
+  }
+}
+
+fn degrees_toward(from: Position, to: Position) -> F64 {
+  units.float(to.east - from.east).atan2(units.float(to.north - from.north)).to_degrees()
+}
+
+// The shots are in a narrow fan, so that many corners are near 10 degrees, on either side.
+test "a line with a length is listed at just its first corner of less than 10 degrees" (
+  bearing: Angle,
+  places: [(Small, Small)],
+) {
+  survey = wall_survey(places.map(((across, along)) => {
+    (Angle.units((bearing.units + 10_000 * across) % 3_600_000), Meters.units(1000 * (1 + along)))
+  }))
+
+  var expected = List<recheck.Item>()
+  if survey.features is [wall] and wall.extent is :length(_) {
+    var corners = copy wall.outline.points
+    corners.dedup_by(point => point.prism.position)
+    for at in 1..corners.size - 1 {
+      here = corners[at].prism.position
+      back = degrees_toward(here, corners[at - 1].prism.position)
+      apart = (back - degrees_toward(here, corners[at + 1].prism.position)).abs()
+      if apart < 10.0 or apart > 350.0 {
+        expected.push(:sharp_corner("W1 from point 1", corners[at].number))
+        break
+      }
+    }
+  }
+
+  expect survey.to_recheck.filter(item => item is :sharp_corner(_, _)) == expected
 }
