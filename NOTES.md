@@ -66,7 +66,8 @@ None.
   sum is rounded once, to 0.001 m.
 - A line that ends exactly on its start touches itself. A line's corner is named by its first shot,
   and its crossing by the earliest edge that meets a later one, and the earliest that it meets.
-- A line with no length is listed among the features with no area, in their order.
+- A line with no length, or one that turns back at a corner of less than 10 degrees, is listed among
+  the features with no area, in their order. The angle is between corners rounded to millimeters.
 - Deleted starts are listed in the order that they were shot, just before the features with no area.
 - An area is on the plan, from corners rounded to millimeters, and is rounded to 0.001 m2. An outline
   whose corners are all in line has no area. Any other may be of any width, so a thin one may get

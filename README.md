@@ -68,6 +68,12 @@ If it has fewer than two corners, or crosses, touches or runs back over itself, 
 is listed to recheck. In the JSON, a line has `"closed":false,"line":true` and then any `"length"`.
 A pit can't be a line, so one that ends with `EN` was never closed.
 
+Real shots are never exactly in line, so a wall that's shot out of order may still get a length, which
+is too long. So a line with a length is listed to recheck if the two edges at any corner make an angle
+of less than 10 degrees on the plan. It keeps its length, and only the first such corner is named. A
+corner that really is that sharp is listed too. A wall that's out of order but only turns by wider
+angles, as a curved one may, isn't listed, and nor is a closed outline.
+
 If a pit is left open and the next one's start is deleted, the two join, and may get one area. A job
 can't say whether the code was bad or only the shot, so every deleted start that was shot between the
 first and last points of an outline with its label is listed to recheck, even if it was just a slip
@@ -141,6 +147,8 @@ still gets a length.
   one corner. The length is worked out from just those corners, but that arithmetic is only tested.
 - A crossing names the earliest edge that meets a later one, and the earliest that it meets, by the
   first shot at each corner.
+- A line with a length and a corner of less than 10 degrees is on the list to recheck, with the first
+  shot at the first such corner. Measuring the angle is only tested.
 
 **The old reader**
 - It's called only for a clean job, at most once, with the job's text. A clean job is always compared
@@ -166,6 +174,8 @@ The proofs take these as given, so a mistake in one would leave them true:
 - Adding up a line's edges, and rounding the sum. It's checked against 28-digit arithmetic. The
   fractions of a millimeter are added as floats, so a sum within about a billionth of a millimeter of
   a half could round the other way.
+- Whether a corner is less than 10 degrees. That's worked out in whole numbers, and is exact for edges
+  of up to 290 km.
 - How far the old reader's area may be from ours, and the Python that calls that reader.
 - That the report outlives a crash or a hang of the old reader, and that one which works isn't said
   to fail.
@@ -174,7 +184,7 @@ The proofs take these as given, so a mistake in one would leave them true:
 
 No proof says which jobs are refused, or that a valid one is accepted. Nor does one cover the rest of
 the list to recheck: its order, a doubtful `FIX`, `DEL` or `CODE`, a missing `END`, which item each
-doubtful code gets, that a line with a length isn't listed for its shape, and that no other point is
+doubtful code gets, that a line with a length is listed only for a sharp corner, and that no other point is
 listed as a deleted start, as a deleted or corrected peg, for its pole height or for a distance of 0.
 The tests try these on examples and on generated jobs. They compare generated jobs with ones whose corrected codes were typed at the
 shot, and with ones where each `PEG` is a `CTL` that's copied from the report so far.

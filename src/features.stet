@@ -128,6 +128,16 @@ spec fn line_corners(points: [Point]) -> [Point] {
   points.deduped_by(point => point.prism.position)
 }
 
+// Measuring the angle is left to `geometry.is_sharp`, which is only tested.
+spec fn is_sharp_at(line: [Point], at: Int) -> Bool {
+  places = places_of(line)
+  0 < at < line.size - 1 and geometry.is_sharp(places[at - 1], places[at], places[at + 1])
+}
+
+spec fn is_blunt_before(line: [Point], count: Int) -> Bool {
+  every at in 0..count { not is_sharp_at(line, at) }
+}
+
 pub fn Feature.new(outline: Outline) -> Feature {
   claim result.outline == outline
   claim is_measured_right(result)
@@ -173,6 +183,30 @@ fn measure_line(points: [Point]) -> Extent {
   }
 
   :length(geometry.length(places))
+}
+
+// Returns the number of the first corner where a line that has a length turns sharply back. Real
+// shots are never exactly in line, so that's all that shows of a wall that was shot out of order.
+pub fn Feature.sharp_corner(self) -> Size? {
+  spec line = line_corners(@outline.points)
+  claim if result is some(number) {
+    @extent is :length(_) and any at in 0..line.size {
+      line[at].number == number and is_sharp_at(line, at) and is_blunt_before(line, at)
+    }
+  } else {
+    @extent is not :length(_) or is_blunt_before(line, line.size)
+  }
+
+  if @extent is not :length(_) { return none }
+  kept = without_repeats(@outline.points)
+  places = positions(kept)
+  for at in 1..kept.size - 1 {
+    invariant is_blunt_before(line, at)
+
+    if geometry.is_sharp(places[at - 1], places[at], places[at + 1]) { return kept[at].number }
+  }
+
+  none
 }
 
 // Shooting a corner twice in a row, or closing on the first corner, isn't a crossing.

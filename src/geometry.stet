@@ -220,6 +220,18 @@ pub fn find_line_crossing(line: [Position]) -> (Size, Size)? {
   none
 }
 
+// This fraction is a convergent of tan 10 degrees, and is over it by 2.3e-33. No corner's tangent
+// can fall between them unless one of its edges is longer than 290 km.
+const sharp_rise = 908_610_641_177_582
+const sharp_run = 5_152_987_010_421_611
+
+// Whether the edges from a to b and from b to c make an angle of less than 10 degrees.
+pub fn is_sharp(a: Position, b: Position, c: Position) -> Bool {
+  dot_product = i128(a.east.units - b.east.units) * (c.east.units - b.east.units)
+    + i128(a.north.units - b.north.units) * (c.north.units - b.north.units)
+  turn(a, b, c).abs() * sharp_run < dot_product * sharp_rise
+}
+
 // Returns the area inside a ring that doesn't cross itself, or none if its corners are all in line.
 pub fn area(ring: [Position]) -> SquareMeters? {
   claim (result is none) == lie_in_line(ring)

@@ -95,6 +95,26 @@ test "every line of five corners on a small grid first crosses where walking alo
   }
 }
 
+// Each pair is on either side of 10 degrees, and the last is closer to it than a float could tell.
+test "a corner is sharp just if it's less than 10 degrees, whichever way it turns" {
+  (run, rise, is_less) = each(
+    (10_000, 1763, true),
+    (10_000, 1764, false),
+    (35_582_876_845, 6_274_221_239, true),
+    (35_671_672_371, 6_289_878_286, false),
+  )
+  side = each(1, -1)
+  expect is_sharp(at(1000, 0), at(0, 0), at(run, side * rise)) == is_less
+  expect is_sharp(at(side * rise, -run), at(0, 0), at(0, -1000)) == is_less
+  expect not is_sharp(at(-1000, 0), at(0, 0), at(run, side * rise))
+}
+
+test "the corners of the whole grid can be measured" {
+  far = 40_000_000_000
+  expect is_sharp(at(far, far), at(-far, -far), at(far, far - 1))
+  expect not is_sharp(at(far, -far), at(-far, -far), at(-far, far))
+}
+
 test "a line's length has every edge, and none back to its start" {
   expect length(in_meters([(2, 2), (2, 8), (10, 8)])) == 14
   expect length(in_meters([(0, 0), (-3, -4)])) == 5

@@ -45,6 +45,13 @@ pub fn Survey.new(job: Job) -> Survey {
     }
   }
 
+  // So is every line that has a length, and yet turns sharply back.
+  claim every feature in result.features {
+    if feature.sharp_corner() is some(number) {
+      result.to_recheck.has(:sharp_corner(feature.outline.name(), number))
+    }
+  }
+
   // So is all that was found in reading the job, such as a shot with a distance of 0.
   claim every item in job.to_recheck { result.to_recheck.has(item) }
 
@@ -61,6 +68,8 @@ pub fn Survey.new(job: Job) -> Survey {
   for feature in measured {
     if feature.extent is :flawed(flaw) {
       to_recheck.push(:flawed_outline(feature.outline.name(), flaw))
+    } else if feature.sharp_corner() is some(number) {
+      to_recheck.push(:sharp_corner(feature.outline.name(), number))
     }
   }
 

@@ -84,7 +84,7 @@ table place_on_list(item: recheck.Item) -> Int {
 // `due` is what's to be rechecked if the outline takes another point.
 data OpenOutline { name: Text, due: List<Text> = [] }
 
-test "just the doubtful codes and the flawed outlines are to be rechecked" (steps: Steps) {
+test "just the doubtful codes and the doubtful outlines are to be rechecked" (steps: Steps) {
   parsed = Job.parse(job_text(steps))
   var open = Map<Text, OpenOutline>(), expected = List<Text>()
   for point in parsed.points {
@@ -124,6 +124,9 @@ test "just the doubtful codes and the flawed outlines are to be rechecked" (step
   survey = Survey(parsed)
   for feature in survey.features {
     if feature.extent is :flawed(flaw) { expected.push("{feature.outline.name()} {flaw.text()}") }
+    if feature.sharp_corner() is some(number) {
+      expected.push(recheck.Item.sharp_corner(feature.outline.name(), number).message())
+    }
   }
 
   expected += parsed.to_recheck.map(item => item.message())

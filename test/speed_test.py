@@ -43,6 +43,7 @@ for records in [
     "PT,{n},0,90,4,W1 CL\n",
     "PT,{n},0,90,4,W1 EN\n",
     "PT,{n},0,90,4,W1 ST\nPT,{before_next},0,90,5,W1 EN\n",
+    "PT,{n},0,90,4,W1 ST\nPT,1{n}1,0,90,9,W1\nPT,{before_next},1,90,5,W1 EN\n",
     "PT,{n},0,90,4,W1 X\n",
     "PT,{n},0,90,4,W1\nPT,{before_next},0,90,4,W1 ST\nDEL,{before_next}\n",
     "PT,{n},0,90,4,W{n} ST\nPT,{before_next},0,90,4,W{n} ST\nDEL,{before_next}\n",
