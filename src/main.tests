@@ -39,10 +39,24 @@ test "a job that can't be read exits with 2, and prints no report" with scenario
       exit_code: 2,
       stderr: "survey: line 2: expected a point number, but found \"x\"\n",
     }
+  })
+}
 
-    write_file("latin", concat(["JOB,", [0xe9]]))
+test "a job that isn't UTF-8 is refused with the first line that isn't" with scenarios {
+  (before, after) = one_point.cut_text("LEVEL")
+  (input, line) = each(
+    (concat([before, "FIND pi", [0xe8], "ce", after else ""]), 6),
+    (concat(["JOB,", [0xe9]]), 1),
+    (concat([[0xff, 0xfe], "J\x00O\x00B\x00\n\x00"]), 1),  // UTF-16
+    (concat(["\u{feff}JOB,pièce\r\n\r\n\n \r \n", [0xe8], "\n", [0xe8]]), 5),
+    (concat(["JOB,a\nDEL,x\nEND\n", [0x80]]), 4),  // after another fault
+    (concat([before, "FIND pi", [0xc3]]), 6),      // cut short inside a character
+    (concat(["JOB,", [0xc3], "\n", [0xa8]]), 1),
+  )
+  with_tool(() => {
+    write_file("latin", input)
     expect run_command("latin")
-      == CommandResult { exit_code: 2, stderr: "survey: the job isn't UTF-8 text\n" }
+      == CommandResult { exit_code: 2, stderr: "survey: line {line}: the job isn't UTF-8 text\n" }
   })
 }
 
