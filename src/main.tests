@@ -134,6 +134,27 @@ test "a damaged job is refused, or has all its shots listed" (position: u16, new
   expect report.text(surveyed, :agrees).starts_with("Job: ")
 }
 
+// Puts any bytes into a valid job, and may cut it short after them.
+test "whatever a job is refused for, the refusal names a line" (
+  position: u16,
+  junk: [u8],
+  is_cut_short: Bool,
+) with scenarios {
+  index = Int(position) % mill_lane.size
+  input = concat([mill_lane[..index], junk, if is_cut_short { "" } else { mill_lane[index..] }])
+  with_tool(() => {
+    write_file("damaged", input)
+    result = run_command("damaged")
+    if input.lines().find_where(line => line.utf8() is none) is some(at) {
+      message = "survey: line {at + 1}: the job isn't UTF-8 text\n"
+      expect result == CommandResult { exit_code: 2, stderr: message }
+    } else {
+      expect result.exit_code < 2
+        or (result.exit_code == 2 and result.stderr.starts_with("survey: line "))
+    }
+  })
+}
+
 test "two pits that a deleted start joins are to be rechecked" with scenarios {
   input = """
     JOB,Two pits
