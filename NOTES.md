@@ -29,8 +29,10 @@ None.
 - A line that can't be parsed or placed refuses the whole job, since later points may depend on it.
   So does a point number that's used twice, or a control point that's given two sets of coordinates.
 - No field may hold a comma, so that two records that have run together are refused.
-- A job is UTF-8. Coordinates, lengths and pole heights are within 40,000 km of zero. A negative
-  instrument height or distance refuses the job.
+- A job is UTF-8. One that isn't is refused with the first line that isn't, even if an earlier line has
+  another fault, or the file stops inside a character.
+- Coordinates, lengths and pole heights are within 40,000 km of zero. A negative instrument height or
+  distance refuses the job.
 - The instrument stands only on a control point, which a `CTL` or a `PEG` makes.
 - Repeating a `PEG` after a `FIX` has changed its point's level refuses the job, since the name then
   has other coordinates. So does a `PEG` of a point whose level is beyond 40,000 km.

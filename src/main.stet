@@ -25,9 +25,15 @@ Options is cli.Cli { file as "FILE" }
 
 type Failure = bad_input(Text) | lost_output(Text)
 
+fn bad_line(number: Int, reason: Str) -> Failure { :bad_input("line {number}: {reason}") }
+
 fn read_text(file: cli.File?) -> Text {
   bytes = io.reader_or_stdin(file?.path()).read_all() catch e { fail Failure.bad_input("{e}") }
-  bytes.into_text() else fail Failure.bad_input("the job isn't UTF-8 text")
+  if bytes.find_invalid_utf8() is some(offset) {
+    fail bad_line(1 + bytes[..offset].count(byte => byte == '\n'), "the job isn't UTF-8 text")
+  }
+
+  bytes.into_text() else panic("every byte is valid")
 }
 
 data Findings { survey: Survey, comparison: Comparison }
@@ -42,7 +48,7 @@ fn examine(text: Str) -> Findings {
       and own == Survey { ..result.survey, to_recheck: own.to_recheck }
   }
 
-  parsed = Job.parse(text) catch e { fail Failure.bad_input("line {e.number}: {e.reason}") }
+  parsed = Job.parse(text) catch e { fail bad_line(e.number, e.reason) }
   var surveyed = Survey(parsed)
   compared = comparison.compare(text, parsed, surveyed)
   surveyed.to_recheck.append(compared.to_recheck())
