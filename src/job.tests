@@ -36,7 +36,7 @@ test "a job whose points can't be placed is refused" {
   expect refusal(controls + "POLE,2\nPT,1,0,90,4,") == "6: point 1 comes before any STN record"
   expect refusal(controls + "STN,A,1,B,0\nPT,1,0,90,4,")
     == "6: point 1 comes before any POLE record"
-  expect refusal(controls + "STN,A,1,Z,0") == "5: control point Z has no CTL record yet"
+  expect refusal(controls + "STN,A,1,Z,0") == "5: control point Z has no CTL or PEG record yet"
   expect refusal(controls + "STN,A,1,A,0") == "5: the backsight is at the instrument's own position"
   expect refusal(controls + "CTL,A,1,2,3") == "5: control point A already has other coordinates"
   expect refusal(set_up + "PT,1,0,90,40000000,")
@@ -152,7 +152,7 @@ test "a height correction after a PEG changes only the points that it covers, an
 
 test "a peg can't be used before its PEG, or from its own position" {
   expect refusal(set_up + shots([1]) + "STN,D,1,A,0\nPEG,D,1")
-    == "8: control point D has no CTL record yet"
+    == "8: control point D has no CTL or PEG record yet"
   expect refusal(set_up + shots([1]) + "PEG,D,1\nPEG,E,1\nSTN,D,1,E,0")
     == "10: the backsight is at the instrument's own position"
 }

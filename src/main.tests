@@ -1299,3 +1299,23 @@ test "a corner of just over 10 degrees isn't listed, and nor is a closed outline
       == CommandResult { exit_code: 0, stdout: "{expected}\n" }
   })
 }
+
+test "an unknown control point is refused with both of the records that could make it"
+    with scenarios {
+  input = """
+    JOB,Peg forgotten
+    CTL,A,100.000,200.000,50.000
+    CTL,B,100.000,250.000,50.000
+    STN,A,1.500,B,0.0000
+    POLE,1.800
+    PT,1,90.0000,90.0000,10.000,LEVEL peg
+    STN,K,1.500,A,0.0000
+    END
+    """
+  with_tool(() => {
+    expect run_command("", input: "{input}\n") == CommandResult {
+      exit_code: 2,
+      stderr: "survey: line 7: control point K has no CTL or PEG record yet\n",
+    }
+  })
+}
