@@ -157,6 +157,26 @@ test "a peg can't be used before its PEG, or from its own position" {
     == "10: the backsight is at the instrument's own position"
 }
 
+test "the refusal of an unknown name mentions just the kinds of record that would mend it" {
+  setup = each("STN,K,1,A,0", "STN,A,1,K,0")
+  record = each(
+    "JOB,K",
+    "CTL,K,1,2,3",
+    "PEG,K,1",
+    "STN,K,1,B,0",
+    "POLE,2",
+    "PT,2,0,90,4,K",
+    "FIX,1,1,2",
+    "DEL,1",
+    "CODE,1,K",
+    "END",
+  )
+  shot = set_up + shots([1])
+  words = refusal(shot + setup).words().list()
+  expect words.has("K")
+  expect words.has(record.cut(',').0) == (refusal(shot + "{record}\n{setup}") == "accepted")
+}
+
 test "a peg with a distance of 0 is listed, and can't be a backsight from where it was shot" {
   peg = "PT,1,0,0,0,\nPEG,D,1\n"
   expect messages(peg + "STN,B,1,D,0\nEND")
