@@ -456,7 +456,8 @@ fn Job.peg_control(self, number: Size) -> Control {
 }
 
 fn Job.control(self, name: Str) -> Control {
-  @controls.get(name) else fail BadRecord { reason: "control point {name} has no CTL record yet" }
+  @controls.get(name)
+    else fail BadRecord { reason: "control point {name} has no CTL or PEG record yet" }
 }
 
 fn Job.set_up(self, setup: Setup) -> Instrument {
