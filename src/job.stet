@@ -259,14 +259,17 @@ pub fn Job.parse(text: Str) -> Job {
   var job = Job {}
   lines = text.trim_prefix("\u{feff}").lines()
   for index, line in lines {
+    // All that's claimed of the whole job, but for its distances of 0, holds of the lines so far.
     invariant are_records_of(lines[..index], job.records)
     invariant are_points_of(job.records, job.points)
-    invariant has_latest_settings(job)
-    invariant has_latest_figures(job)
-    invariant has_latest_shot(job)
     invariant lists_deleted_pegs(job.to_recheck, job.records)
     invariant lists_corrected_pegs(job.to_recheck, job.records)
     invariant lists_doubtful_poles(job.to_recheck, job.records)
+
+    // What's kept for reading the next line is what those lines say.
+    invariant has_latest_settings(job)
+    invariant has_latest_figures(job)
+    invariant has_latest_shot(job)
 
     if line.is_blank() { continue }
     spec before = job
@@ -284,13 +287,11 @@ pub fn Job.parse(text: Str) -> Job {
   }
 
   if job.name is none { fail BadLine { number: 1, reason: "there are no records" } }
-  spec listed = job.to_recheck
   if not job.has_ended { job.to_recheck.push(:no_end_record) }
 
   // Only now is it known which shots are deleted.
   job.to_recheck.append(zero_distances(job.points))
   proof zero_distances_are_listed(job.to_recheck, job.records, job.points)
-  proof items_stay_listed(listed, job.to_recheck, job.records)
   job
 }
 

@@ -145,10 +145,3 @@ proof fn doubtful_pole_is_listed(before: Job, after: Job, record: Record, line: 
 
   claim lists_doubtful_poles(after.to_recheck, after.records)
 }
-
-proof fn items_stay_listed(before: [recheck.Item], after: [recheck.Item], found: [Record]) {
-  require lists_deleted_pegs(before, found), lists_corrected_pegs(before, found)
-  require lists_doubtful_poles(before, found), every item in before { after.has(item) }
-  claim lists_deleted_pegs(after, found), lists_corrected_pegs(after, found)
-  claim lists_doubtful_poles(after, found)
-}
