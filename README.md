@@ -47,6 +47,7 @@ hasn't been shot or is already deleted, or if the name has other coordinates. A 
 point and is listed to recheck, but the control point stays. **Put any `FIX` of a peg's shot before its
 `PEG`.** A later one corrects that point, and is listed to recheck if that changes its level. But the
 control point and the shots taken from it keep their levels, and the list doesn't name those shots.
+Canceling a peg's point with `X` isn't listed.
 
 Every rule goes by a corrected code, as if it had been typed at the shot, so later points may join
 differently. A deleted point stays deleted. Where the text differs from what was typed, the report
@@ -69,10 +70,10 @@ is listed to recheck. In the JSON, a line has `"closed":false,"line":true` and t
 A pit can't be a line, so one that ends with `EN` was never closed.
 
 Real shots are never exactly in line, so a wall that's shot out of order may still get a length, which
-is too long. So a line with a length is listed to recheck if the two edges at any corner make an angle
-of less than 10 degrees on the plan. It keeps its length, and only the first such corner is named. A
-corner that really is that sharp is listed too. A wall that's out of order but only turns by wider
-angles, as a curved one may, isn't listed, and nor is a closed outline.
+is too long. To catch that, a line with a length is listed to recheck if the two edges at any corner
+make an angle of less than 10 degrees on the plan. It keeps its length, and only the first such corner
+is named. A corner that really is that sharp is listed too. A wall that's out of order but has only
+wider corners, as a curved one may, isn't listed, and nor is a closed outline's sharp corner.
 
 If a pit is left open and the next one's start is deleted, the two join, and may get one area. A job
 can't say whether the code was bad or only the shot, so every deleted start that was shot between the
@@ -182,19 +183,19 @@ The proofs take these as given, so a mistake in one would leave them true:
 - The wording of labels and messages, and the line numbers in them.
 - The job's name and the old reader's verdict in the JSON, and all of the text report.
 
-No proof says which jobs are refused, or that a valid one is accepted. Nor does one cover the rest of
-the list to recheck: its order, a doubtful `FIX`, `DEL` or `CODE`, a missing `END`, which item each
-doubtful code gets, that a line with a length is listed only for a sharp corner, and that no other point is
-listed as a deleted start, as a deleted or corrected peg, for its pole height or for a distance of 0.
-The tests try these on examples and on generated jobs. They compare generated jobs with ones whose corrected codes were typed at the
-shot, and with ones where each `PEG` is a `CTL` that's copied from the report so far.
-test/site_test.py also surveys made-up sites of up to 100,000 points with the old writer, and checks
-the results against where the points really are.
+No proof says which jobs are refused, or that a valid one is accepted. Nor does one cover the rest
+of the list to recheck: its order, a doubtful `FIX`, `DEL` or `CODE`, a missing `END`, which item
+each doubtful code gets, that a line with a length is listed only for a sharp corner, and that no
+other point is listed as a deleted start, as a deleted or corrected peg, for its pole height or for
+a distance of 0. The tests try these on examples and on generated jobs. They compare generated jobs
+with ones whose corrected codes were typed at the shot, and with ones where each `PEG` is a `CTL`
+that's copied from the report so far. test/site_test.py also surveys made-up sites of up to 100,000
+points with the old writer, and checks the results against where the points really are.
 
 The proofs are about runs that finish. Indexes and sums that aren't proved safe are checked as the
 program runs, and a failed check ends it with 101.
 
-A job of a million points takes about a second and 300 MB, or 2 seconds and 550 MB if every point is
+A job of a million points takes about a second and 300 MB, or 3 seconds and 600 MB if every point is
 to be rechecked, has its code corrected or is a peg, or 10 to 15 seconds if it's compared with the old
 reader. A `FIX` takes time for each point that it covers. The search for crossings tries every pair of
 edges, so a single outline or line of 100,000 points takes about 10 seconds, or a minute if it's very
