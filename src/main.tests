@@ -15,12 +15,36 @@ fn with_tool(scene: fn()) {
   scenarios.run(main, autostart: false, files: [("job", one_point)], scene)
 }
 
-// Each text is given without its last line break.
+// The instrument stands on A and reads 0 toward the north, so a level shot gets a level of 49.700.
+// `records` begins at line 6, and is given without its last line break.
+fn usual_job(name: Str, records: Str) -> Text {
+  opening = """
+    JOB,{name}
+    CTL,A,100.000,200.000,50.000
+    CTL,B,100.000,250.000,50.000
+    STN,A,1.500,B,0.0000
+    POLE,1.800
+    """
+  "{opening}\n{records}\n"
+}
+
+fn expect_result(arguments: Str, input: Str, expected: CommandResult) {
+  with_tool(() => { expect run_command(arguments, input: input) == expected })
+}
+
+// In these three, what's expected is given without its last line break.
 fn expect_report(input: Str, expected: Str, exit_code: u8) {
-  with_tool(() => {
-    expect run_command("", input: "{input}\n")
-      == CommandResult { exit_code, stdout: "{expected}\n" }
-  })
+  expect_result("", input, CommandResult { exit_code, stdout: "{expected}\n" })
+}
+
+fn expect_json(input: Str, expected: Str, exit_code: u8) {
+  expect_result("--json", input, CommandResult { exit_code, stdout: "{expected}\n" })
+}
+
+fn expect_refusal(input: Str, message: Str) { expect_result("", input, refusal(message)) }
+
+fn refusal(message: Str) -> CommandResult {
+  CommandResult { exit_code: 2, stderr: "survey: {message}\n" }
 }
 
 test "a job is read from a file or standard input" with scenarios {
@@ -33,12 +57,9 @@ test "a job is read from a file or standard input" with scenarios {
 
 test "a job that can't be read exits with 2, and prints no report" with scenarios {
   with_tool(() => {
-    expect run_command("x")
-      == CommandResult { exit_code: 2, stderr: "survey: \"x\": no such file or folder\n" }
-    expect run_command("", input: "JOB,a\nDEL,x\n") == CommandResult {
-      exit_code: 2,
-      stderr: "survey: line 2: expected a point number, but found \"x\"\n",
-    }
+    expect run_command("x") == refusal(`"x": no such file or folder`)
+    expect run_command("", input: "JOB,a\nDEL,x\n")
+      == refusal(`line 2: expected a point number, but found "x"`)
   })
 }
 
@@ -55,8 +76,7 @@ test "a job that isn't UTF-8 is refused with the first line that isn't" with sce
   )
   with_tool(() => {
     write_file("latin", input)
-    expect run_command("latin")
-      == CommandResult { exit_code: 2, stderr: "survey: line {line}: the job isn't UTF-8 text\n" }
+    expect run_command("latin") == refusal("line {line}: the job isn't UTF-8 text")
   })
 }
 
@@ -115,10 +135,7 @@ test "--json prints the same findings, and leaves out an area that there isn't" 
     + `"features":[{"label":"W1","kind":"wall","closed":false,"points":[`
     + `{"number":1,"east":104.000,"north":200.000,"level":49.700,"code":"W1 ST"}]}],`
     + `"alone":[],"canceled":[]}`
-  with_tool(() => {
-    expect run_command("--json", input: input)
-      == CommandResult { exit_code: 1, stdout: "{expected}\n" }
-  })
+  expect_json(input, expected, exit_code: 1)
 }
 
 // Changes one byte of a valid job, or cuts the job short there.
@@ -146,8 +163,7 @@ test "whatever a job is refused for, the refusal names a line" (
     write_file("damaged", input)
     result = run_command("damaged")
     if input.lines().find_where(line => line.utf8() is none) is some(at) {
-      message = "survey: line {at + 1}: the job isn't UTF-8 text\n"
-      expect result == CommandResult { exit_code: 2, stderr: message }
+      expect result == refusal("line {at + 1}: the job isn't UTF-8 text")
     } else {
       expect result.exit_code < 2
         or (result.exit_code == 2 and result.stderr.starts_with("survey: line "))
@@ -156,12 +172,7 @@ test "whatever a job is refused for, the refusal names a line" (
 }
 
 test "two pits that a deleted start joins are to be rechecked" with scenarios {
-  input = """
-    JOB,Two pits
-    CTL,A,100.000,200.000,50.000
-    CTL,B,100.000,250.000,50.000
-    STN,A,1.500,B,0.0000
-    POLE,1.800
+  records = """
     PT,1,45.0000,90.0000,2.828,P1 ST
     PT,2,33.6901,90.0000,3.606,P1
     PT,3,45.0000,90.0000,4.243,P1
@@ -195,16 +206,11 @@ test "two pits that a deleted start joins are to be rechecked" with scenarios {
         point         east        north     level  code
             4      110.000      203.000    49.700  P1 ST (deleted)
     """
-  expect_report(input, expected, exit_code: 1)
+  expect_report(usual_job("Two pits", records), expected, exit_code: 1)
 }
 
 test "each deleted start is listed, even if its outline ends canceled" with scenarios {
-  input = """
-    JOB,Joined and canceled
-    CTL,A,100.000,200.000,50.000
-    CTL,B,100.000,250.000,50.000
-    STN,A,1.500,B,0.0000
-    POLE,1.800
+  records = """
     PT,1,45.0000,90.0000,2.828,P1 ST
     PT,2,33.6901,90.0000,3.606,P1
     PT,3,45.0000,90.0000,4.243,P1
@@ -236,16 +242,11 @@ test "each deleted start is listed, even if its outline ends canceled" with scen
             5      110.000      203.000    49.700  P1 ST (deleted)
             6      111.000      203.000    49.700  P1 X
     """
-  expect_report(input, expected, exit_code: 1)
+  expect_report(usual_job("Joined and canceled", records), expected, exit_code: 1)
 }
 
 test "a deleted close, or a deleted start outside its outline, isn't listed" with scenarios {
-  input = """
-    JOB,Shot again
-    CTL,A,100.000,200.000,50.000
-    CTL,B,100.000,250.000,50.000
-    STN,A,1.500,B,0.0000
-    POLE,1.800
+  records = """
     PT,1,63.4349,90.0000,2.236,P1 ST
     DEL,1
     PT,2,45.0000,90.0000,2.828,P1 ST
@@ -283,16 +284,11 @@ test "a deleted close, or a deleted start outside its outline, isn't listed" wit
             6      100.000      200.000    49.700  P1 CL (deleted)
             8      106.000      206.000    49.700  P1 ST (deleted)
     """
-  expect_report(input, expected, exit_code: 0)
+  expect_report(usual_job("Shot again", records), expected, exit_code: 0)
 }
 
 test "a corner with a distance of 0 is to be rechecked" with scenarios {
-  input = """
-    JOB,No reading
-    CTL,A,100.000,200.000,50.000
-    CTL,B,100.000,250.000,50.000
-    STN,A,1.500,B,0.0000
-    POLE,1.800
+  records = """
     PT,1,33.6901,90.0000,3.606,P1 ST
     PT,2,45.0000,90.0000,4.243,P1
     PT,3,56.3099,90.0000,3.606,P1
@@ -318,16 +314,11 @@ test "a corner with a distance of 0 is to be rechecked" with scenarios {
 
     Canceled: 0
     """
-  expect_report(input, expected, exit_code: 1)
+  expect_report(usual_job("No reading", records), expected, exit_code: 1)
 }
 
 test "each kind of item has its place on the list to recheck" with scenarios {
-  input = """
-    JOB,In order
-    CTL,A,100.000,200.000,50.000
-    CTL,B,100.000,250.000,50.000
-    STN,A,1.500,B,0.0000
-    POLE,1.800
+  records = """
     PT,1,45.0000,90.0000,5.657,Q1
     PT,2,45.0000,90.0000,2.828,W1 ST
     PT,3,26.5651,90.0000,4.472,W1 ST
@@ -371,19 +362,11 @@ test "each kind of item has its place on the list to recheck" with scenarios {
         point         east        north     level  code
             3      102.000      204.000    49.700  W1 ST (deleted)
     """
-  expect_report(input, expected, exit_code: 1)
+  expect_report(usual_job("In order", records), expected, exit_code: 1)
 }
 
 test "a job that's shot with an upturned pole can be clean" with scenarios {
-  input = """
-    JOB,Arch
-    CTL,A,100.000,200.000,50.000
-    CTL,B,100.000,250.000,50.000
-    STN,A,1.500,B,0.0000
-    POLE,-1.800
-    PT,1,33.6901,90.0000,3.606,LEVEL arch
-    END
-    """
+  input = usual_job("Arch", "PT,1,33.6901,90.0000,3.606,LEVEL arch\nEND")
   expected = """
     Job: Arch
     Old reader: agrees
@@ -398,16 +381,11 @@ test "a job that's shot with an upturned pole can be clean" with scenarios {
 
     Canceled: 0
     """
-  expect_report(input, expected, exit_code: 0)
+  expect_report(input.replace("POLE,1.800", "POLE,-1.800"), expected, exit_code: 0)
 }
 
 test "a correction to an upturned pole changes only the level that it covers" with scenarios {
-  input = """
-    JOB,Arch corrected
-    CTL,A,100.000,200.000,50.000
-    CTL,B,100.000,250.000,50.000
-    STN,A,1.500,B,0.0000
-    POLE,1.800
+  records = """
     PT,1,33.6901,90.0000,3.606,LEVEL floor
     PT,2,26.5651,90.0000,4.472,LEVEL arch
     FIX,2,2,-1.300
@@ -431,36 +409,20 @@ test "a correction to an upturned pole changes only the level that it covers" wi
 
     Canceled: 0
     """
-  expect_report(input, expected, exit_code: 1)
+  expect_report(usual_job("Arch corrected", records), expected, exit_code: 1)
 }
 
 test "a negative instrument height refuses the job" with scenarios {
-  input = """
-    JOB,Sunken instrument
-    CTL,A,100.000,200.000,50.000
-    CTL,B,100.000,250.000,50.000
-    STN,A,-1.500,B,0.0000
-    POLE,1.800
-    PT,1,33.6901,90.0000,3.606,LEVEL
-    END
-    """
-  with_tool(() => {
-    expect run_command("", input: "{input}\n") == CommandResult {
-      exit_code: 2,
-      stderr: "survey: line 4: expected a length from 0 to 40000000 m, to at most 3 places, but "
-        + "found \"-1.500\"\n",
-    }
-  })
+  input = usual_job("Sunken instrument", "PT,1,33.6901,90.0000,3.606,LEVEL\nEND")
+  expect_refusal(
+    input.replace("STN,A,1.500", "STN,A,-1.500"),
+    `line 4: expected a length from 0 to 40000000 m, to at most 3 places, but found "-1.500"`,
+  )
 }
 
 test "a line with no length is to be rechecked, and so is a pit that ends as a line"
     with scenarios {
-  input = """
-    JOB,No lengths
-    CTL,A,100.000,200.000,50.000
-    CTL,B,100.000,250.000,50.000
-    STN,A,1.500,B,0.0000
-    POLE,1.800
+  records = """
     PT,1,45.0000,90.0000,2.828,W1 ST
     PT,2,45.0000,90.0000,5.657,W1
     PT,3,63.4349,90.0000,4.472,W1
@@ -523,16 +485,11 @@ test "a line with no length is to be rechecked, and so is a pit that ends as a l
 
     Canceled: 0
     """
-  expect_report(input, expected, exit_code: 1)
+  expect_report(usual_job("No lengths", records), expected, exit_code: 1)
 }
 
 test "a deleted end reopens a line, which has a length" with scenarios {
-  input = """
-    JOB,Reopened
-    CTL,A,100.000,200.000,50.000
-    CTL,B,100.000,250.000,50.000
-    STN,A,1.500,B,0.0000
-    POLE,1.800
+  records = """
     PT,1,0.0000,90.0000,2.000,W1 ST
     PT,2,0.0000,90.0000,4.000,W1 EN
     DEL,2
@@ -571,7 +528,7 @@ test "a deleted end reopens a line, which has a length" with scenarios {
             2      100.000      204.000    49.700  W1 EN (deleted)
             3      100.000      205.000    49.700  W1 ST (deleted)
     """
-  expect_report(input, expected, exit_code: 1)
+  expect_report(usual_job("Reopened", records), expected, exit_code: 1)
 }
 
 test "--json marks a line, and gives any length before its points" with scenarios {
@@ -586,12 +543,7 @@ test "--json marks a line, and gives any length before its points" with scenario
 }
 
 test "a job with lines can be clean, and the old reader agrees" with scenarios {
-  input = """
-    JOB,Lines
-    CTL,A,100.000,200.000,50.000
-    CTL,B,100.000,250.000,50.000
-    STN,A,1.500,B,0.0000
-    POLE,1.800
+  records = """
     PT,1,45.0000,90.0000,2.828,W1 ST
     PT,2,45.0000,90.0000,4.243,P1 ST
     PT,3,14.0362,90.0000,8.246,W1
@@ -640,36 +592,24 @@ test "a job with lines can be clean, and the old reader agrees" with scenarios {
 
     Canceled: 0
     """
-  expect_report(input, expected, exit_code: 0)
+  expect_report(usual_job("Lines", records), expected, exit_code: 0)
 }
 
 test "a CODE with a comma in its code refuses the job" with scenarios {
-  input = """
-    JOB,A comma
-    CTL,A,100.000,200.000,50.000
-    CTL,B,100.000,250.000,50.000
-    STN,A,1.500,B,0.0000
-    POLE,1.800
+  records = """
     PT,1,0.0000,90.0000,2.000,W1 ST
     PT,2,0.0000,90.0000,4.000,W1
     CODE,2,W1,EN
     END
     """
-  with_tool(() => {
-    expect run_command("", input: "{input}\n") == CommandResult {
-      exit_code: 2,
-      stderr: "survey: line 8: expected CODE,number,code, but found \"CODE,2,W1,EN\"\n",
-    }
-  })
+  expect_refusal(
+    usual_job("A comma", records),
+    "line 8: expected CODE,number,code, but found \"CODE,2,W1,EN\"",
+  )
 }
 
 test "the latest CODE wins, and the report shows what was typed" with scenarios {
-  input = """
-    JOB,Afterwards
-    CTL,A,100.000,200.000,50.000
-    CTL,B,100.000,250.000,50.000
-    STN,A,1.500,B,0.0000
-    POLE,1.800
+  records = """
     PT,1,45.0000,90.0000,2.828,W1 ST
     PT,2,14.0362,90.0000,8.246,W1
     PT,3,51.3402,90.0000,12.806,W1
@@ -711,17 +651,12 @@ test "the latest CODE wins, and the report shows what was typed" with scenarios 
 
     Canceled: 0
     """
-  expect_report(input, expected, exit_code: 0)
+  expect_report(usual_job("Afterwards", records), expected, exit_code: 0)
 }
 
 test "corrected codes join the later points anew, and a deleted point stays deleted"
     with scenarios {
-  input = """
-    JOB,Joined anew
-    CTL,A,100.000,200.000,50.000
-    CTL,B,100.000,250.000,50.000
-    STN,A,1.500,B,0.0000
-    POLE,1.800
+  records = """
     PT,1,0.0000,90.0000,2.000,W1 ST
     PT,2,0.0000,90.0000,4.000,W1 ST
     DEL,2
@@ -766,16 +701,11 @@ test "corrected codes join the later points anew, and a deleted point stays dele
         point         east        north     level  code
             2      100.000      204.000    49.700  W1 (was "W1 ST") (deleted)
     """
-  expect_report(input, expected, exit_code: 1)
+  expect_report(usual_job("Joined anew", records), expected, exit_code: 1)
 }
 
 test "--json gives lines, and what was typed at a corrected shot" with scenarios {
-  input = """
-    JOB,For the plan
-    CTL,A,100.000,200.000,50.000
-    CTL,B,100.000,250.000,50.000
-    STN,A,1.500,B,0.0000
-    POLE,1.800
+  records = """
     PT,1,0.0000,90.0000,2.000,W1 ST
     PT,2,26.5651,90.0000,6.708,W1
     PT,3,90.0000,90.0000,2.000,T1 ST
@@ -800,19 +730,11 @@ test "--json gives lines, and what was typed at a corrected shot" with scenarios
     + `{"number":6,"east":103.000,"north":204.000,"level":49.700,"code":"P1"},`
     + `{"number":7,"east":104.000,"north":204.000,"level":49.700,"code":"P1 CL"}]}],`
     + `"alone":[],"canceled":[]}`
-  with_tool(() => {
-    expect run_command("--json", input: "{input}\n")
-      == CommandResult { exit_code: 1, stdout: "{expected}\n" }
-  })
+  expect_json(usual_job("For the plan", records), expected, exit_code: 1)
 }
 
 test "an outline carries on from a peg" with scenarios {
-  input = """
-    JOB,Move to a peg
-    CTL,A,100.000,200.000,50.000
-    CTL,B,100.000,250.000,50.000
-    STN,A,1.500,B,0.0000
-    POLE,1.800
+  records = """
     PT,1,53.1301,90.0000,5.000,P1 ST
     PT,2,69.4440,90.0000,8.544,P1
     PT,3,90.0000,90.0000,20.000,LEVEL peg
@@ -842,16 +764,11 @@ test "an outline carries on from a peg" with scenarios {
 
     Canceled: 0
     """
-  expect_report(input, expected, exit_code: 0)
+  expect_report(usual_job("Move to a peg", records), expected, exit_code: 0)
 }
 
 test "a peg may be shot from another peg" with scenarios {
-  input = """
-    JOB,Peg from a peg
-    CTL,A,100.000,200.000,50.000
-    CTL,B,100.000,250.000,50.000
-    STN,A,1.500,B,0.0000
-    POLE,1.800
+  records = """
     PT,1,90.0000,120.0000,10.000,LEVEL peg C
     PEG,C,1
     POLE,2.000
@@ -882,16 +799,11 @@ test "a peg may be shot from another peg" with scenarios {
 
     Canceled: 0
     """
-  expect_report(input, expected, exit_code: 0)
+  expect_report(usual_job("Peg from a peg", records), expected, exit_code: 0)
 }
 
 test "a job with a peg that's never used can be clean" with scenarios {
-  input = """
-    JOB,Unused peg
-    CTL,A,100.000,200.000,50.000
-    CTL,B,100.000,250.000,50.000
-    STN,A,1.500,B,0.0000
-    POLE,1.800
+  records = """
     PT,1,53.1301,90.0000,5.000,P1 ST
     PT,2,69.4440,90.0000,8.544,P1
     PEG,C,2
@@ -917,16 +829,11 @@ test "a job with a peg that's never used can be clean" with scenarios {
 
     Canceled: 0
     """
-  expect_report(input, expected, exit_code: 0)
+  expect_report(usual_job("Unused peg", records), expected, exit_code: 0)
 }
 
 test "a peg may be the backsight, and --json shows nothing new for it" with scenarios {
-  input = """
-    JOB,Peg as backsight
-    CTL,A,100.000,200.000,50.000
-    CTL,B,100.000,250.000,50.000
-    STN,A,1.500,B,0.0000
-    POLE,1.800
+  records = """
     PT,1,90.0000,90.0000,10.000,LEVEL peg
     PEG,C,1
     STN,B,1.500,C,0.0000
@@ -939,39 +846,21 @@ test "a peg may be the backsight, and --json shows nothing new for it" with scen
       + `"alone":[{"number":1,"east":110.000,"north":200.000,"level":49.700,"code":"LEVEL peg"},`
       + `{"number":2,"east":110.000,"north":200.000,"level":49.700,"code":"FIND nail"}],`
       + `"canceled":[]}`
-  with_tool(() => {
-    expect run_command("--json", input: "{input}\n")
-      == CommandResult { exit_code: 0, stdout: "{expected}\n" }
-  })
+  expect_json(usual_job("Peg as backsight", records), expected, exit_code: 0)
 }
 
 test "a PEG is refused if its point isn't there, or its name is taken" with scenarios {
-  opening = """
-    JOB,Bad peg
-    CTL,A,100.000,200.000,50.000
-    CTL,B,100.000,250.000,50.000
-    STN,A,1.500,B,0.0000
-    POLE,1.800
-    PT,1,90.0000,90.0000,20.000,LEVEL peg
-    """
+  shot = "PT,1,90.0000,90.0000,20.000,LEVEL peg"
   (records, message) = each(
     ("PEG,C,2\nPT,2,90.0000,90.0000,30.000,LEVEL", "line 7: point 2 hasn't been shot yet"),
     ("DEL,1\nPEG,C,1", "line 8: point 1 has already been deleted"),
     ("PEG,B,1", "line 7: control point B already has other coordinates"),
   )
-  with_tool(() => {
-    expect run_command("", input: "{opening}\n{records}\nEND\n")
-      == CommandResult { exit_code: 2, stderr: "survey: {message}\n" }
-  })
+  expect_refusal(usual_job("Bad peg", "{shot}\n{records}\nEND"), message)
 }
 
 test "a peg that's deleted stays a control point, and is to be rechecked" with scenarios {
-  input = """
-    JOB,Peg deleted later
-    CTL,A,100.000,200.000,50.000
-    CTL,B,100.000,250.000,50.000
-    STN,A,1.500,B,0.0000
-    POLE,1.800
+  records = """
     PT,1,90.0000,90.0000,20.000,LEVEL peg
     PEG,C,1
     DEL,7
@@ -1000,16 +889,11 @@ test "a peg that's deleted stays a control point, and is to be rechecked" with s
         point         east        north     level  code
             1      120.000      200.000    49.700  LEVEL peg (deleted)
     """
-  expect_report(input, expected, exit_code: 1)
+  expect_report(usual_job("Peg deleted later", records), expected, exit_code: 1)
 }
 
 test "a peg's shot that's corrected after its PEG is to be rechecked" with scenarios {
-  input = """
-    JOB,Late correction
-    CTL,A,100.000,200.000,50.000
-    CTL,B,100.000,250.000,50.000
-    STN,A,1.500,B,0.0000
-    POLE,1.800
+  records = """
     PT,1,90.0000,90.0000,10.000,LEVEL
     PEG,K,1
     STN,K,1.500,A,0.0000
@@ -1037,16 +921,11 @@ test "a peg's shot that's corrected after its PEG is to be rechecked" with scena
 
     Canceled: 0
     """
-  expect_report(input, expected, exit_code: 1)
+  expect_report(usual_job("Late correction", records), expected, exit_code: 1)
 }
 
 test "a FIX lists each peg whose level it changes, once, in the order shot" with scenarios {
-  input = """
-    JOB,Several pegs
-    CTL,A,100.000,200.000,50.000
-    CTL,B,100.000,250.000,50.000
-    STN,A,1.500,B,0.0000
-    POLE,1.800
+  records = """
     PT,7,90.0000,90.0000,10.000,LEVEL
     PT,2,0.0000,90.0000,10.000,LEVEL
     PT,3,180.0000,90.0000,10.000,LEVEL
@@ -1072,20 +951,12 @@ test "a FIX lists each peg whose level it changes, once, in the order shot" with
     + `{"number":3,"east":100.000,"north":190.000,"level":49.500,"code":"LEVEL"},`
     + `{"number":4,"east":90.000,"north":200.000,"level":49.500,"code":"LEVEL"}],`
     + `"canceled":[{"number":2,"east":100.000,"north":210.000,"level":49.500,"code":"LEVEL"}]}`
-  with_tool(() => {
-    expect run_command("--json", input: "{input}\n")
-      == CommandResult { exit_code: 1, stdout: "{expected}\n" }
-  })
+  expect_json(usual_job("Several pegs", records), expected, exit_code: 1)
 }
 
 test "a shot that goes back to a pole height that was just corrected is to be rechecked"
     with scenarios {
-  input = """
-    JOB,Pole left up
-    CTL,A,100.000,200.000,50.000
-    CTL,B,100.000,250.000,50.000
-    STN,A,1.500,B,0.0000
-    POLE,1.800
+  records = """
     PT,1,0.0000,90.0000,1.000,LEVEL
     PT,2,0.0000,90.0000,2.000,LEVEL
     FIX,1,2,2.300
@@ -1119,17 +990,12 @@ test "a shot that goes back to a pole height that was just corrected is to be re
         point         east        north     level  code
             4      100.000      204.000    49.200  LEVEL (deleted)
     """
-  expect_report(input, expected, exit_code: 1)
+  expect_report(usual_job("Pole left up", records), expected, exit_code: 1)
 }
 
 test "no shot goes back after a POLE, or if the one before it wasn't left corrected"
     with scenarios {
-  input = """
-    JOB,Pole given again
-    CTL,A,100.000,200.000,50.000
-    CTL,B,100.000,250.000,50.000
-    STN,A,1.500,B,0.0000
-    POLE,1.800
+  records = """
     PT,1,0.0000,90.0000,1.000,LEVEL
     FIX,1,1,-1.300
     POLE,1.800
@@ -1164,16 +1030,11 @@ test "no shot goes back after a POLE, or if the one before it wasn't left correc
 
     Canceled: 0
     """
-  expect_report(input, expected, exit_code: 0)
+  expect_report(usual_job("Pole given again", records), expected, exit_code: 0)
 }
 
 test "a wall that's shot out of order keeps its length, and is to be rechecked" with scenarios {
-  input = """
-    JOB,Out of order
-    CTL,A,100.000,200.000,50.000
-    CTL,B,100.000,250.000,50.000
-    STN,A,1.500,B,0.0000
-    POLE,1.800
+  records = """
     PT,1,33.0000,90.0000,1.000,W1 ST
     PT,2,33.0000,90.0000,7.000,W1
     PT,3,33.0000,90.0000,4.000,W1 EN
@@ -1197,16 +1058,11 @@ test "a wall that's shot out of order keeps its length, and is to be rechecked" 
 
     Canceled: 0
     """
-  expect_report(input, expected, exit_code: 1)
+  expect_report(usual_job("Out of order", records), expected, exit_code: 1)
 }
 
 test "a line's first sharp corner is listed, in the order of the features" with scenarios {
-  input = """
-    JOB,Turns
-    CTL,A,100.000,200.000,50.000
-    CTL,B,100.000,250.000,50.000
-    STN,A,1.500,B,0.0000
-    POLE,1.800
+  records = """
     PT,1,0.0000,90.0000,2.000,P1 ST
     PT,2,45.0000,90.0000,1.414,W1 ST
     PT,3,5.1944,90.0000,11.045,W1
@@ -1264,16 +1120,11 @@ test "a line's first sharp corner is listed, in the order of the features" with 
 
     Canceled: 0
     """
-  expect_report(input, expected, exit_code: 1)
+  expect_report(usual_job("Turns", records), expected, exit_code: 1)
 }
 
 test "a corner of just over 10 degrees isn't listed, and nor is a closed outline's" with scenarios {
-  input = """
-    JOB,Just wide enough
-    CTL,A,100.000,200.000,50.000
-    CTL,B,100.000,250.000,50.000
-    STN,A,1.500,B,0.0000
-    POLE,1.800
+  records = """
     PT,1,84.2894,90.0000,10.050,T1 ST
     PT,2,42.2737,90.0000,14.866,T1
     PT,3,85.1412,90.0000,11.806,T1 EN
@@ -1294,28 +1145,18 @@ test "a corner of just over 10 degrees isn't listed, and nor is a closed outline
     + `{"number":6,"east":120.500,"north":201.000,"level":49.700,"code":"W2 CL"}]}],`
     + `"alone":[],`
     + `"canceled":[]}`
-  with_tool(() => {
-    expect run_command("--json", input: "{input}\n")
-      == CommandResult { exit_code: 0, stdout: "{expected}\n" }
-  })
+  expect_json(usual_job("Just wide enough", records), expected, exit_code: 0)
 }
 
 test "an unknown control point is refused with both of the records that could make it"
     with scenarios {
-  input = """
-    JOB,Peg forgotten
-    CTL,A,100.000,200.000,50.000
-    CTL,B,100.000,250.000,50.000
-    STN,A,1.500,B,0.0000
-    POLE,1.800
+  records = """
     PT,1,90.0000,90.0000,10.000,LEVEL peg
     STN,K,1.500,A,0.0000
     END
     """
-  with_tool(() => {
-    expect run_command("", input: "{input}\n") == CommandResult {
-      exit_code: 2,
-      stderr: "survey: line 7: control point K has no CTL or PEG record yet\n",
-    }
-  })
+  expect_refusal(
+    usual_job("Peg forgotten", records),
+    "line 7: control point K has no CTL or PEG record yet",
+  )
 }
