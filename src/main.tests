@@ -79,6 +79,43 @@ test "a code can't send control characters to the terminal" with scenarios {
   })
 }
 
+test "the old reader agrees on a national grid, and on the instrument's other face" with scenarios {
+  input = """
+    JOB,National grid
+    CTL,A,451000.000,5806000.000,-2.000
+    CTL,B,451040.000,5806000.000,-2.500
+    STN,A,1.500,B,10.0000
+    POLE,1.800
+    PT,1,10.0000,90.0000,3.000,W1 ST
+    STN,A,1.500,B,10.0000
+    POLE,1.800
+    PT,2,190.0000,270.0000,7.000,W1
+    PT,3,100.0000,150.0000,4.000,W1 CL
+    END
+    """
+  expected = """
+    Job: National grid
+    Old reader: agrees
+
+    Recheck before backfilling: 0
+
+    Features: 1
+      W1, wall, area 4.000 m2
+        point         east        north     level  code
+            1   451003.000  5806000.000    -2.300  W1 ST
+            2   451007.000  5806000.000    -2.300  W1
+            3   451000.000  5805998.000    -5.764  W1 CL
+
+    Standing alone: 0
+
+    Canceled: 0
+    """
+  with_tool(() => {
+    write_file("grid.job", "{input}\n")
+    expect run_command("grid.job") == CommandResult { exit_code: 0, stdout: "{expected}\n" }
+  })
+}
+
 test "a disagreement with the old reader is listed to recheck, and exits with 1" with scenarios {
   with_tool(() => {
     expect run_command("job").stdout.contains("Old reader: agrees\n")

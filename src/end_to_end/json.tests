@@ -51,3 +51,31 @@ test "--json gives lines, and what was typed at a corrected shot" with scenarios
     + `"alone":[],"canceled":[]}`
   expect_json(usual_job("For the plan", records), expected, exit_code: 1)
 }
+
+test "a job that was saved on Windows is read, and its notes are escaped" with scenarios {
+  records = """
+    PT,1,45.0000,90.0000,1.414,T1 ST
+    PT,2,45.0000,90.0000,4.243,T1
+
+    PT,3,71.5651,90.0000,3.162,T1
+    PT,4,18.4349,90.0000,3.162,T1 CL
+    PT,5,0.0000,90.0000,4.000,FIND "pièce" 1\\2
+
+    DEL,6
+    END
+    """
+  input = "\u{feff}" + usual_job("Saved on Windows", records).replace("\n", "\r\n")
+  expected = `{"job":"Saved on Windows",`
+    + `"old_reader":"not compared, since there's something to recheck",`
+    + `"recheck":["line 13: point 6 wasn't deleted, since it hadn't been shot",`
+    + `"T1 from point 1 crosses itself, where edge 1-2 meets edge 3-4"],`
+    + `"features":[{"label":"T1","kind":"trench","closed":true,"points":[`
+    + `{"number":1,"east":101.000,"north":201.000,"level":49.700,"code":"T1 ST"},`
+    + `{"number":2,"east":103.000,"north":203.000,"level":49.700,"code":"T1"},`
+    + `{"number":3,"east":103.000,"north":201.000,"level":49.700,"code":"T1"},`
+    + `{"number":4,"east":101.000,"north":203.000,"level":49.700,"code":"T1 CL"}]}],`
+    + `"alone":[{"number":5,"east":100.000,"north":204.000,"level":49.700,`
+    + `"code":"FIND \"pièce\" 1\\2"}],`
+    + `"canceled":[]}`
+  expect_json(input, expected, exit_code: 1)
+}

@@ -49,6 +49,39 @@ test "a correction to an upturned pole changes only the level that it covers" wi
   expect_report(usual_job("Arch corrected", records), expected, exit_code: 1)
 }
 
+test "the later of two corrections wins, and a backward one corrects nothing" with scenarios {
+  records = """
+    PT,1,0.0000,90.0000,1.000,LEVEL
+    PT,2,0.0000,90.0000,2.000,LEVEL
+    STN,B,1.600,A,180.0000
+    PT,3,180.0000,90.0000,3.000,LEVEL
+    PT,4,180.0000,90.0000,4.000,LEVEL
+    FIX,1,3,2.000
+    FIX,2,2,1.000
+    FIX,4,3,5.000
+    END
+    """
+  expected = """
+    Job: Overlapping corrections
+    Old reader: not compared, since the instrument was moved
+
+    Recheck before backfilling: 1
+      line 13: the height correction for points 4 to 3 doesn't name a range of points that were already shot
+
+    Features: 0
+
+    Standing alone: 4
+        point         east        north     level  code
+            1      100.000      201.000    49.500  LEVEL
+            2      100.000      202.000    50.500  LEVEL
+            3      100.000      247.000    49.600  LEVEL
+            4      100.000      246.000    49.800  LEVEL
+
+    Canceled: 0
+    """
+  expect_report(usual_job("Overlapping corrections", records), expected, exit_code: 1)
+}
+
 test "a shot that goes back to a pole height that was just corrected is to be rechecked"
     with scenarios {
   records = """

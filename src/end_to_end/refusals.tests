@@ -51,6 +51,26 @@ test "a CODE with a comma in its code refuses the job" with scenarios {
   )
 }
 
+test "a point's number can't be used again, even after its DEL" with scenarios {
+  records = """
+    PT,1,0.0000,90.0000,1.000,LEVEL
+    DEL,1
+    PT,1,0.0000,90.0000,2.000,LEVEL
+    END
+    """
+  expect_refusal(usual_job("Number used twice", records), "line 8: point 1 was already shot")
+}
+
+test "a record after END refuses the job" with scenarios {
+  records = """
+    PT,1,0.0000,90.0000,1.000,LEVEL
+    END
+
+    DEL,1
+    """
+  expect_refusal(usual_job("After the end", records), "line 9: there's a record after END")
+}
+
 test "an unknown control point is refused with both of the records that could make it"
     with scenarios {
   records = """
