@@ -12,8 +12,8 @@ import ./units { Meters }
 pub table Complication | text: Str {
   moved                | "the instrument was moved"
   new_pole             | "the pole height was changed"
-  corrected            | "a height was corrected"
-  recoded              | "a code was corrected"
+  corrected_height     | "a height was corrected"
+  corrected_code       | "a code was corrected"
   canceled             | "points were canceled"
   doubtful             | "there's something to recheck"
 }
@@ -23,8 +23,8 @@ pub type Comparison = skipped(Complication) | agrees | differs(List<Text>) | fai
 spec fn is_clean(job: Job, survey: Survey) -> Bool {
   survey.canceled.is_empty()
     and survey.to_recheck.is_empty()
-    and every record in job.records { record is not :correction(_) }
-    and every record in job.records { record is not :recoding(_, _) }
+    and every record in job.records { record is not :height_correction(_) }
+    and every record in job.records { record is not :code_correction(_, _) }
     and every record in job.records {
       every other in job.records { not is_change(record, other) }
     }
@@ -124,8 +124,8 @@ fn complication(job: Job, survey: Survey) -> Complication? {
 
   if job.setups.size > 1 { return :moved }
   if job.pole_heights.size > 1 { return :new_pole }
-  if job.has_height_corrections { return :corrected }
-  if job.has_code_corrections { return :recoded }
+  if job.has_height_corrections { return :corrected_height }
+  if job.has_code_corrections { return :corrected_code }
   if not survey.canceled.is_empty() { return :canceled }
   if not survey.to_recheck.is_empty() { return :doubtful }
   none

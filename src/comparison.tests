@@ -28,10 +28,10 @@ test "the real old reader never disagrees on a generated job" (steps: Steps) {
 test "the old reader isn't asked about any other job" {
   expect with_record("STN,B,1.5,A,0") == :skipped(:moved)
   expect with_record("POLE,2") == :skipped(:new_pole)
-  expect with_record("FIX,1,2,2") == :skipped(:corrected)
+  expect with_record("FIX,1,2,2") == :skipped(:corrected_height)
   expect with_record(each("CODE,3,FIND", "CODE,9,FIND", "DEL,3\nCODE,3,LEVEL"))
-    == :skipped(:recoded)
-  expect with_record("CODE,3,LEVEL\nFIX,1,2,2") == :skipped(:corrected)
+    == :skipped(:corrected_code)
+  expect with_record("CODE,3,LEVEL\nFIX,1,2,2") == :skipped(:corrected_height)
   expect with_record("DEL,3") == :skipped(:canceled)
   expect with_record("PT,5,0,90,1,W1 ST") == :skipped(:doubtful)
   expect OldReader.read_job never called

@@ -54,8 +54,8 @@ pub type Job {
   // What decides whether a job is clean is true of its records.
   claim every setup: Setup { @setups.has(setup) == @records.has(:setup(setup)) }
   claim every height: PoleHeight { @pole_heights.has(height) == @records.has(:pole(height)) }
-  claim @has_height_corrections == @records.any(record => record is :correction(_))
-  claim @has_code_corrections == @records.any(record => record is :recoding(_, _))
+  claim @has_height_corrections == @records.any(record => record is :height_correction(_))
+  claim @has_code_corrections == @records.any(record => record is :code_correction(_, _))
   // `pegs` has just the numbers that a PEG has named.
   claim every number: Size { @pegs.has(number) == was_pegged(@records, number) }
   claim every number in @pegs { @indexes.has(number) }
@@ -78,158 +78,165 @@ pub type Job {
 pub data BadLine { number: Int, reason: Text }
 
 // There's a record for each line that isn't blank, in order.
-pub spec fn are_records_of(lines: [Str], found: [Record]) -> Bool {
+pub spec fn are_records_of(lines: [Str], records: [Record]) -> Bool {
   filled = lines.filter(line => not line.is_blank())
-  filled.size == found.size
-    and every at, line in filled { records.parse(line) returns record and record == found[at] }
+  filled.size == records.size and every at, line in filled { is_record_of(line, records[at]) }
+}
+
+spec fn is_record_of(line: Str, record: Record) -> Bool {
+  records.parse(line) returns parsed and parsed == record
 }
 
 // There's a point for each shot, in order, and it's as the records say.
-pub spec fn are_points_of(found: [Record], points: [Point]) -> Bool {
-  points.size == shot_indexes(found).size
-    and every index, point in points { is_as_recorded(point, found, shot_indexes(found)[index]) }
+pub spec fn are_points_of(records: [Record], points: [Point]) -> Bool {
+  points.size == shot_indexes(records).size and every index, point in points {
+    is_as_recorded(point, records, shot_indexes(records)[index])
+  }
 }
 
 // Every shot with a distance of 0 is either deleted by a later record or listed.
-spec fn lists_zero_distances(items: [recheck.Item], found: [Record]) -> Bool {
+spec fn lists_zero_distances(items: [recheck.Item], records: [Record]) -> Bool {
   opaque
 
-  every at, record in found {
+  every at, record in records {
     if record is :shot(shot) and shot.distance == 0 {
-      found[at + 1..].has(:deletion(shot.number)) or items.has(:zero_distance(shot.number))
+      records[at + 1..].has(:deletion(shot.number)) or items.has(:zero_distance(shot.number))
     }
   }
 }
 
-spec fn was_pegged(found: [Record], number: Int) -> Bool {
-  found.any(record => record is :peg(_, named) and named == number)
+spec fn was_pegged(records: [Record], number: Int) -> Bool {
+  records.any(record => record is :peg(_, named) and named == number)
 }
 
 // Every DEL of a point that an earlier PEG named is listed.
-spec fn lists_deleted_pegs(items: [recheck.Item], found: [Record]) -> Bool {
+spec fn lists_deleted_pegs(items: [recheck.Item], records: [Record]) -> Bool {
   opaque
 
-  every at, record in found {
-    if record is :deletion(number) and was_pegged(found[..at], number) {
+  every at, record in records {
+    if record is :deletion(number) and was_pegged(records[..at], number) {
       items.any(item => item is :deleted_peg(_, named) and named == number)
     }
   }
 }
 
 // Each peg's point still has the figures that its control point was given, or else it's listed.
-spec fn lists_corrected_pegs(items: [recheck.Item], found: [Record]) -> Bool {
+spec fn lists_corrected_pegs(items: [recheck.Item], records: [Record]) -> Bool {
   opaque
 
-  every at, record in found {
-    if record is :peg(_, number) and figures(found, number) != figures(found[..at], number) {
+  every at, record in records {
+    if record is :peg(_, number) and figures(records, number) != figures(records[..at], number) {
       items.any(item => item is :corrected_peg(_, named) and named == number)
     }
   }
 }
 
 // A shot is listed if no POLE has come since the one before it, and yet their pole heights differ.
-spec fn lists_doubtful_poles(items: [recheck.Item], found: [Record]) -> Bool {
+spec fn lists_doubtful_poles(items: [recheck.Item], records: [Record]) -> Bool {
   opaque
 
-  every at, record in found {
-    if record is :shot(shot) and is_pole_in_doubt(found[..at]) {
+  every at, record in records {
+    if record is :shot(shot) and has_unexplained_pole_change(records[..at]) {
       items.any(item => item is :doubtful_pole(_, named) and named == shot.number)
     }
   }
 }
 
-spec fn is_pole_in_doubt(found: [Record]) -> Bool {
-  latest_shot_since_pole(found) is some(number) and pole_of(found, number) != latest_pole(found)
+spec fn has_unexplained_pole_change(records: [Record]) -> Bool {
+  latest_shot_since_pole(records) is some(number)
+    and pole_of(records, number) != latest_pole(records)
 }
 
-spec fn latest_shot_since_pole(found: [Record]) -> Size? {
-  match try found.last() {
+spec fn latest_shot_since_pole(records: [Record]) -> Size? {
+  match try records.last() {
     :shot(shot) => shot.number
     :pole(_) => none
-    else => latest_shot_since_pole(found[..found.size - 1])
+    else => latest_shot_since_pole(records[..records.size - 1])
   }
 }
 
-spec fn shot_indexes(found: [Record]) -> [Int] {
-  range_list(0, found.size).filter(at => found.get(at) is some(:shot(_)))
+spec fn shot_indexes(records: [Record]) -> [Int] {
+  range_list(0, records.size).filter(at => records.get(at) is some(:shot(_)))
 }
 
 // The shot at `at` is placed from the records before it. Those after it can only correct its pole
 // height, which moves nothing but its level, correct its code, which moves nothing, or delete it.
-spec fn is_as_recorded(point: Point, found: [Record], at: Int) -> Bool {
+spec fn is_as_recorded(point: Point, records: [Record], at: Int) -> Bool {
   opaque
 
-  some(:shot(shot)) = found.get(at) else return false
-  (earlier, later) = (found[..at], found[at + 1..])
+  some(:shot(shot)) = records.get(at) else return false
+  (earlier, later) = (records[..at], records[at + 1..])
   point.number == shot.number
-    and point.code == (latest_code(later, shot.number) else shot.code)
+    and point.code == (latest_code_correction(later, shot.number) else shot.code)
     and point.has_zero_distance == (shot.distance == 0)
     and latest_instrument(earlier) is some(standing)
     and standing.locate(shot) == point.prism
-    and (latest_correction(later, shot.number) else latest_pole(earlier)) is some(pole)
+    and (latest_height_correction(later, shot.number) else latest_pole(earlier)) is some(pole)
     and point.level().units == point.prism.level.units - pole.units
     and point.is_deleted == later.has(:deletion(shot.number))
 }
 
-spec fn latest_pole(found: [Record]) -> PoleHeight? {
-  match try found.last() {
+spec fn latest_pole(records: [Record]) -> PoleHeight? {
+  match try records.last() {
     :pole(height) => height
-    else => latest_pole(found[..found.size - 1])
+    else => latest_pole(records[..records.size - 1])
   }
 }
 
-spec fn latest_correction(found: [Record], number: Int) -> PoleHeight? {
-  match try found.last() {
-    :correction(correction) if correction.first <= number <= correction.last => correction.pole
-    else => latest_correction(found[..found.size - 1], number)
+spec fn latest_height_correction(records: [Record], number: Int) -> PoleHeight? {
+  match try records.last() {
+    :height_correction(correction) if correction.first <= number <= correction.last =>
+      correction.pole
+    else => latest_height_correction(records[..records.size - 1], number)
   }
 }
 
-spec fn latest_code(found: [Record], number: Int) -> Text? {
-  match try found.last() {
-    :recoding(named, code) if named == number => code
-    else => latest_code(found[..found.size - 1], number)
+spec fn latest_code_correction(records: [Record], number: Int) -> Text? {
+  match try records.last() {
+    :code_correction(named, code) if named == number => code
+    else => latest_code_correction(records[..records.size - 1], number)
   }
 }
 
-spec fn latest_instrument(found: [Record]) -> Instrument? {
-  last = try found.last()
-  earlier = found[..found.size - 1]
+spec fn latest_instrument(records: [Record]) -> Instrument? {
+  last = try records.last()
+  earlier = records[..records.size - 1]
   :setup(setup) = last else return latest_instrument(earlier)
   backsight = try latest_control(earlier, setup.backsight)
   Instrument.set_up(setup, try latest_control(earlier, setup.control), backsight.position)
 }
 
-spec fn latest_control(found: [Record], name: Text) -> Control? {
-  match try found.last() {
+spec fn latest_control(records: [Record], name: Text) -> Control? {
+  match try records.last() {
     :control(named, control) if named == name => control
-    :peg(named, number) if named == name => figures(found[..found.size - 1], number)
-    else => latest_control(found[..found.size - 1], name)
+    :peg(named, number) if named == name => figures(records[..records.size - 1], number)
+    else => latest_control(records[..records.size - 1], name)
   }
 }
 
 // The point's east, north and level, if the job ended with these records.
-spec fn figures(found: [Record], number: Int) -> Control? {
-  prism = try prism_of(found, number)
-  pole = try pole_of(found, number)
+spec fn figures(records: [Record], number: Int) -> Control? {
+  prism = try prism_of(records, number)
+  pole = try pole_of(records, number)
   Control { position: prism.position, level: try Coordinate.of(prism.level - pole) }
 }
 
-spec fn prism_of(found: [Record], number: Int) -> Prism? {
-  last = try found.last()
-  earlier = found[..found.size - 1]
+spec fn prism_of(records: [Record], number: Int) -> Prism? {
+  last = try records.last()
+  earlier = records[..records.size - 1]
   match last {
     :shot(shot) if shot.number == number => (try latest_instrument(earlier)).locate(shot)
     else => prism_of(earlier, number)
   }
 }
 
-spec fn pole_of(found: [Record], number: Int) -> PoleHeight? {
-  last = try found.last()
-  earlier = found[..found.size - 1]
+spec fn pole_of(records: [Record], number: Int) -> PoleHeight? {
+  last = try records.last()
+  earlier = records[..records.size - 1]
   match last {
     :shot(shot) if shot.number == number => latest_pole(earlier)
-    :correction(correction) if correction.first <= number <= correction.last => correction.pole
+    :height_correction(correction) if correction.first <= number <= correction.last =>
+      correction.pole
     else => pole_of(earlier, number)
   }
 }
@@ -315,8 +322,8 @@ fn Job.add(edit self, record: Record, line: Int) {
   claim if record is not :shot(_) { @points.size == old @points.size }
 
   // A height correction changes the pole height of the earlier points that it covers, a
-  // recoding changes its point's code, and a deletion marks its point. Nothing else changes a
-  // point.
+  // code correction changes its point's code, and a deletion marks its point. Nothing else changes
+  // a point.
   claim if succeeds {
     every i in 0..old @points.size { is_updated((old @points)[i], @points[i], record) }
   }
@@ -387,13 +394,13 @@ fn Job.add(edit self, record: Record, line: Int) {
       @pole_heights.add(height)
     }
     :shot(shot) => @add_shot(shot, line)
-    :correction(correction) => {
+    :height_correction(correction) => {
       @correct_height(correction, line)
       @has_height_corrections = true
     }
     :deletion(number) => @delete(number, line)
-    :recoding(number, code) => {
-      @recode(number, code, line)
+    :code_correction(number, code) => {
+      @correct_code(number, code, line)
       @has_code_corrections = true
     }
     :end => @has_ended = true
@@ -414,11 +421,11 @@ spec fn is_placed(point: Point, shot: Shot, job: Job) -> Bool {
 
 spec fn is_updated(before: Point, after: Point, record: Record) -> Bool {
   match record {
-    :correction(correction) if correction.first <= before.number <= correction.last => {
+    :height_correction(correction) if correction.first <= before.number <= correction.last => {
       after == Point { ..before, pole: correction.pole }
     }
     :deletion(number) if number == before.number => after == Point { ..before, is_deleted: true }
-    :recoding(number, code) if number == before.number => after == Point { ..before, code }
+    :code_correction(number, code) if number == before.number => after == Point { ..before, code }
     else => after == before
   }
 }
@@ -491,7 +498,7 @@ fn bad_point(number: Size, problem: Str) -> BadRecord {
 fn Job.correct_height(edit self, correction: HeightCorrection, line: Int) {
   claim @points.size == old @points.size
   claim every at, point in @points {
-    is_updated((old @points)[at], point, :correction(correction))
+    is_updated((old @points)[at], point, :height_correction(correction))
   }
 
   claim every at, point in old @points {
@@ -502,7 +509,7 @@ fn Job.correct_height(edit self, correction: HeightCorrection, line: Int) {
 
   HeightCorrection { first, last, pole } = correction
   if first > last or not @indexes.has(first) or not @indexes.has(last) {
-    @to_recheck.push(:doubtful_correction(line, correction))
+    @to_recheck.push(:doubtful_height_correction(line, correction))
   }
 
   var changed_pegs = List<Size>()
@@ -537,8 +544,8 @@ fn Job.delete(edit self, number: Size, line: Int) {
   if @pegs.has(number) { @to_recheck.push(:deleted_peg(line, number)) }
 }
 
-fn Job.recode(edit self, number: Size, code: Str, line: Int) {
-  index = @indexes.get(number) else return @to_recheck.push(:nothing_to_recode(line, number))
+fn Job.correct_code(edit self, number: Size, code: Str, line: Int) {
+  index = @indexes.get(number) else return @to_recheck.push(:no_code_to_correct(line, number))
   _ = @typed_codes.get_or_insert(number, @points[index].code)
   @points[index].code = code
 }

@@ -4,12 +4,12 @@ import ./features { Flaw }
 import ./records { HeightCorrection }
 
 pub type Item =
-  | doubtful_correction(line: Int, HeightCorrection)
+  | doubtful_height_correction(line: Int, HeightCorrection)
   | corrected_peg(line: Int, number: Size)
   | doubtful_pole(line: Int, number: Size)
   | nothing_to_delete(line: Int, number: Size)
   | deleted_peg(line: Int, number: Size)
-  | nothing_to_recode(line: Int, number: Size)
+  | no_code_to_correct(line: Int, number: Size)
   | no_end_record
   | zero_distance(number: Size)
   | unknown_code(number: Size, code: Text)
@@ -22,7 +22,7 @@ pub type Item =
 
 pub fn Item.message(self) -> Text {
   match self {
-    :doubtful_correction(line, correction) => {
+    :doubtful_height_correction(line, correction) => {
       "line {line}: the height correction for points {correction.first} to {correction.last} "
         + "doesn't name a range of points that were already shot"
     }
@@ -38,7 +38,7 @@ pub fn Item.message(self) -> Text {
     :deleted_peg(line, number) => {
       "line {line}: point {number} was deleted after it was made a control point"
     }
-    :nothing_to_recode(line, number) => {
+    :no_code_to_correct(line, number) => {
       "line {line}: point {number} wasn't recoded, since it hadn't been shot"
     }
     :no_end_record => "there's no END record, so the file may have been cut short"

@@ -13,9 +13,9 @@ pub type Record =
   | setup(Setup)
   | pole(PoleHeight)
   | shot(Shot)
-  | correction(HeightCorrection)
+  | height_correction(HeightCorrection)
   | deletion(number: Size)
-  | recoding(number: Size, code: Text)
+  | code_correction(number: Size, code: Text)
   | end
 
 // Says why a record can't be used.
@@ -43,13 +43,13 @@ pub fn parse(line: Str) -> Record {
       distance: length(distance),
       code,
     })
-    ["FIX", first, last, height] => :correction(HeightCorrection {
+    ["FIX", first, last, height] => :height_correction(HeightCorrection {
       first: point_number(first),
       last: point_number(last),
       pole: pole_height(height),
     })
     ["DEL", number] => :deletion(point_number(number))
-    ["CODE", number, code] => :recoding(point_number(number), code)
+    ["CODE", number, code] => :code_correction(point_number(number), code)
     ["END"] => :end
     else => fail expected(layout(fields[0]), line)
   }

@@ -14,9 +14,10 @@ test "each kind of record is read" {
     code: "FIND bronze coin",
   })
 
-  expect parse("FIX,3,5,2") == :correction(HeightCorrection { first: 3, last: 5, pole: 2 })
+  expect parse("FIX,3,5,2") == :height_correction(HeightCorrection { first: 3, last: 5, pole: 2 })
   expect parse("DEL,7") == :deletion(7)
-  expect parse("CODE, 7, W1 EN ") == :recoding(7, "W1 EN") and parse("CODE,7,") == :recoding(7, "")
+  expect parse("CODE, 7, W1 EN ") == :code_correction(7, "W1 EN")
+    and parse("CODE,7,") == :code_correction(7, "")
   expect parse("END") == :end
 }
 
@@ -47,7 +48,7 @@ test "two records that ran together are refused" {
 
 test "a pole height may be as far below zero as above it, and no further" {
   expect parse("POLE,{each("-", "")}40000000") is :pole(_)
-  expect parse("FIX,1,2,{each("-", "")}40000000") is :correction(_)
+  expect parse("FIX,1,2,{each("-", "")}40000000") is :height_correction(_)
   expect parse("{each("POLE", "FIX,1,2")},{each("-", "")}40000000.001") fails BadRecord { .. }
 }
 

@@ -42,8 +42,9 @@ test "a valid job is accepted, and just its doubtful records are to be rechecked
 ) {
   listed = Survey(Job.parse(job_text(steps, has_end))).to_recheck
   lines = listed.filter_map(item => match item {
-    :doubtful_correction(line, _) | :nothing_to_delete(line, _) | :nothing_to_recode(line, _) =>
-      some(line)
+    :doubtful_height_correction(line, _)
+      | :nothing_to_delete(line, _)
+      | :no_code_to_correct(line, _) => some(line)
     :deleted_peg(line, _) => some(line)
     else => none
   })
@@ -69,16 +70,16 @@ test "just the shots with no reading that aren't deleted are listed, in order" (
 }
 
 table place_on_list(item: recheck.Item) -> Int {
-  :doubtful_correction(_, _) or :nothing_to_recode(_, _) => 1
-  :nothing_to_delete(_, _) or :deleted_peg(_, _)         => 1
-  :corrected_peg(_, _) or :doubtful_pole(_, _)           => 1
-  :no_end_record                                         => 2
-  :zero_distance(_)                                      => 3
-  :unknown_code(_, _)                                    => 4
-  :nothing_to_cancel(_, _) or :no_start(_)               => 5
-  :deleted_start(_, _)                                   => 6
-  :flawed_outline(_, _) or :sharp_corner(_, _)           => 7
-  :old_reader(_)                                         => 8
+  :doubtful_height_correction(_, _) or :no_code_to_correct(_, _) => 1
+  :nothing_to_delete(_, _) or :deleted_peg(_, _) => 1
+  :corrected_peg(_, _) or :doubtful_pole(_, _)   => 1
+  :no_end_record                                 => 2
+  :zero_distance(_)                              => 3
+  :unknown_code(_, _)                            => 4
+  :nothing_to_cancel(_, _) or :no_start(_)       => 5
+  :deleted_start(_, _)                           => 6
+  :flawed_outline(_, _) or :sharp_corner(_, _)   => 7
+  :old_reader(_)                                 => 8
 }
 
 // `due` is what's to be rechecked if the outline takes another point.
@@ -153,7 +154,7 @@ test "correcting a code gives the same survey as typing it at the shot" (steps: 
   typed = Survey(Job.parse(as_if_typed(text)))
   expect corrected.features == typed.features
   expect corrected.alone == typed.alone and corrected.canceled == typed.canceled
-  expect corrected.to_recheck.filter(item => item is not :nothing_to_recode(_, _))
+  expect corrected.to_recheck.filter(item => item is not :no_code_to_correct(_, _))
     == typed.to_recheck
 }
 

@@ -51,12 +51,12 @@ proof fn figures_stay_latest(before: Job, after: Job, record: Record) {
 proof fn point_stays_as_recorded(
   before: Point,
   after: Point,
-  found: [Record],
+  records: [Record],
   at: Int,
   record: Record,
 ) {
-  require is_as_recorded(before, found, at), is_updated(before, after, record)
-  claim is_as_recorded(after, found + [record], at)
+  require is_as_recorded(before, records, at), is_updated(before, after, record)
+  claim is_as_recorded(after, records + [record], at)
 }
 
 proof fn one_more_record(before: Job, after: Job, record: Record) {
@@ -85,20 +85,20 @@ proof fn one_more_record(before: Job, after: Job, record: Record) {
   }
 }
 
-proof fn zero_distances_are_listed(items: [recheck.Item], found: [Record], points: [Point]) {
-  require are_points_of(found, points)
+proof fn zero_distances_are_listed(items: [recheck.Item], records: [Record], points: [Point]) {
+  require are_points_of(records, points)
   require every point in points {
     if point.has_zero_distance and not point.is_deleted { items.has(:zero_distance(point.number)) }
   }
 
-  claim lists_zero_distances(items, found)
+  claim lists_zero_distances(items, records)
 
-  prove every at, record in found {
+  prove every at, record in records {
     if record is :shot(_) {
-      any point in points { is_as_recorded(point, found, at) }
+      any point in points { is_as_recorded(point, records, at) }
     }
   } by {
-    prove shot_indexes(found).has(at)
+    prove shot_indexes(records).has(at)
   }
 }
 
