@@ -1,8 +1,9 @@
 // Checks a clean job against the firm's older reader, which can't be trusted with any other.
 import ./features { Feature }
-import ./job { Job, Point }
+import ./job { Job }
 import ./old_reader { OldOutline, OldPoint, OldReader, OldReading }
 import ./outlines { Outline }
+import ./points { Point }
 import ./recheck
 import ./records { Record }
 import ./survey { Survey }

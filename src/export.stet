@@ -2,7 +2,7 @@
 import json { Json }
 import ./comparison { Comparison }
 import ./features { Feature }
-import ./job { Point, TypedCodes }
+import ./points { Point, TypedCodes }
 import ./survey { Survey }
 import ./units { Meters, SquareMeters }
 

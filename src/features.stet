@@ -3,8 +3,8 @@ part proofs/features
 
 import ./codes
 import ./geometry { after, crosses_at, is_area_of, lie_in_line, never_crosses }
-import ./job { Point }
 import ./outlines { Outline }
+import ./points { Point }
 import ./units { Meters, Position, SquareMeters }
 
 // An edge of an outline, by the numbers of the points at its ends.

@@ -1,3 +1,5 @@
+import ./units { Meters }
+
 const controls = "JOB,Test\nCTL,A,100,200,50\nCTL,B,100,300,51\nCTL,C,130,240,52\n"
 const set_up = controls + "STN,A,1.5,B,0\nPOLE,1.8\n"
 

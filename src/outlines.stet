@@ -2,7 +2,7 @@
 part proofs/outlines, proofs/deleted_starts
 
 import ./codes { Action, Label }
-import ./job { Point }
+import ./points { Point }
 import ./recheck
 
 pub data Outline { label: Label, points: List<Point> } where not points.is_empty()

@@ -2,7 +2,7 @@
 import printf
 import ./comparison { Comparison }
 import ./features { Feature }
-import ./job { Point, TypedCodes }
+import ./points { Point, TypedCodes }
 import ./survey { Survey }
 
 pub fn text(survey: Survey, comparison: Comparison) -> Text {

@@ -1,7 +1,8 @@
 // All that's been worked out from a job, ready to print.
 import ./features { Feature }
-import ./job { Job, Point, TypedCodes }
+import ./job { Job }
 import ./outlines { times_in }
+import ./points { Point, TypedCodes }
 import ./recheck
 
 pub data Survey {
