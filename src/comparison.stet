@@ -123,10 +123,10 @@ pub fn compare(text: Str, job: Job, survey: Survey) -> Comparison {
 fn complication(job: Job, survey: Survey) -> Complication? {
   claim (result is none) == is_clean(job, survey)
 
-  if job.setups.size > 1 { return :moved }
-  if job.pole_heights.size > 1 { return :new_pole }
-  if job.has_height_corrections { return :corrected_height }
-  if job.has_code_corrections { return :corrected_code }
+  if job.history.setups.size > 1 { return :moved }
+  if job.history.pole_heights.size > 1 { return :new_pole }
+  if job.history.has_height_corrections { return :corrected_height }
+  if job.history.has_code_corrections { return :corrected_code }
   if not survey.canceled.is_empty() { return :canceled }
   if not survey.to_recheck.is_empty() { return :doubtful }
   none

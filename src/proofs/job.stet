@@ -1,28 +1,30 @@
 // Why taking one record at a time gives the points that the whole job describes.
 part of job
 
-spec fn has_latest_settings(job: Job) -> Bool {
-  job.pole == latest_pole(job.records)
-    and identical(job.instrument, latest_instrument(job.records))
-    and every name: Text { job.controls.get(name) == latest_control(job.records, name) }
+spec fn has_latest_settings(reader: Reader) -> Bool {
+  reader.pole == latest_pole(reader.job.records)
+    and identical(reader.instrument, latest_instrument(reader.job.records))
+    and every name: Text {
+      reader.controls.get(name) == latest_control(reader.job.records, name)
+    }
 }
 
-spec fn has_latest_figures(job: Job) -> Bool {
-  every point in job.points {
-    prism_of(job.records, point.number) == point.prism
-      and pole_of(job.records, point.number) == point.pole
+spec fn has_latest_figures(reader: Reader) -> Bool {
+  every point in reader.job.points {
+    prism_of(reader.job.records, point.number) == point.prism
+      and pole_of(reader.job.records, point.number) == point.pole
   }
 }
 
-spec fn has_latest_shot(job: Job) -> Bool {
-  match latest_shot_since_pole(job.records) {
-    some(number) => job.has_shot_since_pole and job.points.last()?.number == number
-    none => not job.has_shot_since_pole
+spec fn has_latest_shot(reader: Reader) -> Bool {
+  match latest_shot_since_pole(reader.job.records) {
+    some(number) => reader.has_shot_since_pole and reader.job.points.last()?.number == number
+    none => not reader.has_shot_since_pole
   }
 }
 
-proof fn settings_stay_latest(before: Job, after: Job, record: Record) {
-  require after.records == before.records + [record]
+proof fn settings_stay_latest(before: Reader, after: Reader, record: Record) {
+  require after.job.records == before.job.records + [record]
   require has_latest_settings(before), has_latest_figures(before)
   require after.pole == if record is :pole(height) { some(height) } else { before.pole }
   require if record is :setup(setup) {
@@ -36,14 +38,19 @@ proof fn settings_stay_latest(before: Job, after: Job, record: Record) {
 }
 
 // A shot adds its point, and the earlier points change only as the record says.
-spec fn are_points_updated(before: Job, after: Job, record: Record) -> Bool {
-  after.points.size == before.points.size + (if record is :shot(_) { 1 } else { 0 })
-    and (if record is :shot(shot) { is_placed(after.points[before.points.size], shot, before) })
-    and every i in 0..before.points.size { is_updated(before.points[i], after.points[i], record) }
+spec fn are_points_updated(before: Reader, after: Reader, record: Record) -> Bool {
+  after.job.points.size == before.job.points.size + (if record is :shot(_) { 1 } else { 0 })
+    and (if record is :shot(shot) {
+      is_placed(after.job.points[before.job.points.size], shot, before)
+    })
+    and every i in 0..before.job.points.size {
+      is_updated(before.job.points[i], after.job.points[i], record)
+    }
 }
 
-proof fn figures_stay_latest(before: Job, after: Job, record: Record) {
-  require after.records == before.records + [record], are_points_updated(before, after, record)
+proof fn figures_stay_latest(before: Reader, after: Reader, record: Record) {
+  require after.job.records == before.job.records + [record],
+    are_points_updated(before, after, record)
   require has_latest_settings(before), has_latest_figures(before)
   claim has_latest_figures(after)
 }
@@ -59,29 +66,35 @@ proof fn point_stays_as_recorded(
   claim is_as_recorded(after, records + [record], at)
 }
 
-proof fn one_more_record(before: Job, after: Job, record: Record) {
-  require after.records == before.records + [record]
-  require are_points_of(before.records, before.points), has_latest_settings(before)
+proof fn one_more_record(before: Reader, after: Reader, record: Record) {
+  require after.job.records == before.job.records + [record]
+  require are_points_of(before.job.records, before.job.points), has_latest_settings(before)
   require are_points_updated(before, after, record)
-  claim are_points_of(after.records, after.points)
+  claim are_points_of(after.job.records, after.job.points)
 
-  spec count = before.records.size
-  spec shots = shot_indexes(before.records)
+  spec count = before.job.records.size
+  spec shots = shot_indexes(before.job.records)
   filter_same(
     range_list(0, count),
-    at => before.records.get(at) is some(:shot(_)),
-    at => after.records.get(at) is some(:shot(_)),
+    at => before.job.records.get(at) is some(:shot(_)),
+    at => after.job.records.get(at) is some(:shot(_)),
   )
-  prove shot_indexes(after.records) == shots + if record is :shot(_) { [count] } else { [] }
-  prove every i in 0..before.points.size {
-    is_as_recorded(after.points[i], after.records, shots[i])
+  prove shot_indexes(after.job.records) == shots + if record is :shot(_) { [count] } else { [] }
+  prove every i in 0..before.job.points.size {
+    is_as_recorded(after.job.points[i], after.job.records, shots[i])
   } by {
-    point_stays_as_recorded(before.points[i], after.points[i], before.records, shots[i], record)
+    point_stays_as_recorded(
+      before.job.points[i],
+      after.job.points[i],
+      before.job.records,
+      shots[i],
+      record,
+    )
   }
 
   if record is :shot(_) {
-    prove after.records[..count] == before.records
-    prove is_as_recorded(after.points[before.points.size], after.records, count)
+    prove after.job.records[..count] == before.job.records
+    prove is_as_recorded(after.job.points[before.job.points.size], after.job.records, count)
   }
 }
 
@@ -102,46 +115,47 @@ proof fn zero_distances_are_listed(items: [recheck.Item], records: [Record], poi
   }
 }
 
-proof fn deleted_peg_is_listed(before: Job, after: Job, record: Record, line: Int) {
-  require after.records == before.records + [record]
-  require lists_deleted_pegs(before.to_recheck, before.records)
-  require every item in before.to_recheck { after.to_recheck.has(item) }
-  require if record is :deletion(number) and was_pegged(before.records, number) {
-    after.to_recheck.has(:deleted_peg(line, number))
+proof fn deleted_peg_is_listed(before: Reader, after: Reader, record: Record, line: Int) {
+  require after.job.records == before.job.records + [record]
+  require lists_deleted_pegs(before.job.to_recheck, before.job.records)
+  require every item in before.job.to_recheck { after.job.to_recheck.has(item) }
+  require if record is :deletion(number) and was_pegged(before.job.records, number) {
+    after.job.to_recheck.has(:deleted_peg(line, number))
   }
 
-  claim lists_deleted_pegs(after.to_recheck, after.records)
+  claim lists_deleted_pegs(after.job.to_recheck, after.job.records)
 }
 
-proof fn corrected_peg_is_listed(before: Job, after: Job, record: Record, line: Int) {
-  require after.records == before.records + [record]
+proof fn corrected_peg_is_listed(before: Reader, after: Reader, record: Record, line: Int) {
+  require after.job.records == before.job.records + [record]
   require has_latest_figures(before), has_latest_figures(after)
-  require lists_corrected_pegs(before.to_recheck, before.records)
-  require every item in before.to_recheck { after.to_recheck.has(item) }
+  require lists_corrected_pegs(before.job.to_recheck, before.job.records)
+  require every item in before.job.to_recheck { after.job.to_recheck.has(item) }
   require are_points_updated(before, after, record)
-  require every i, point in before.points {
-    if was_pegged(before.records, point.number) and after.points[i].level() != point.level() {
-      after.to_recheck.has(:corrected_peg(line, point.number))
+  require every i, point in before.job.points {
+    if was_pegged(before.job.records, point.number)
+        and after.job.points[i].level() != point.level() {
+      after.job.to_recheck.has(:corrected_peg(line, point.number))
     }
   }
 
-  claim lists_corrected_pegs(after.to_recheck, after.records)
+  claim lists_corrected_pegs(after.job.to_recheck, after.job.records)
 
   prove every number in before.pegs {
-    figures(after.records, number) == figures(before.records, number)
-      or after.to_recheck.has(:corrected_peg(line, number))
+    figures(after.job.records, number) == figures(before.job.records, number)
+      or after.job.to_recheck.has(:corrected_peg(line, number))
   }
 }
 
-proof fn doubtful_pole_is_listed(before: Job, after: Job, record: Record, line: Int) {
-  require after.records == before.records + [record]
-  require before.pole == latest_pole(before.records)
+proof fn doubtful_pole_is_listed(before: Reader, after: Reader, record: Record, line: Int) {
+  require after.job.records == before.job.records + [record]
+  require before.pole == latest_pole(before.job.records)
   require has_latest_figures(before), has_latest_shot(before)
-  require lists_doubtful_poles(before.to_recheck, before.records)
-  require every item in before.to_recheck { after.to_recheck.has(item) }
+  require lists_doubtful_poles(before.job.to_recheck, before.job.records)
+  require every item in before.job.to_recheck { after.job.to_recheck.has(item) }
   require if record is :shot(shot) and before.is_pole_in_doubt() {
-    after.to_recheck.has(:doubtful_pole(line, shot.number))
+    after.job.to_recheck.has(:doubtful_pole(line, shot.number))
   }
 
-  claim lists_doubtful_poles(after.to_recheck, after.records)
+  claim lists_doubtful_poles(after.job.to_recheck, after.job.records)
 }

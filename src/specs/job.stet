@@ -19,6 +19,27 @@ pub spec fn are_points_of(records: [Record], points: [Point]) -> Bool {
   }
 }
 
+spec fn has_distinct_numbers(points: [Point]) -> Bool {
+  every i, point in points {
+    every j, other in points { i == j or point.number != other.number }
+  }
+}
+
+// What was typed at each shot can still be told, and nothing is kept for a point that isn't there.
+spec fn keeps_typed_codes(job: Job) -> Bool {
+  every number, _ in job.typed_codes {
+    any point in job.points { point.number == number }
+  }
+    and every record in job.records {
+      if record is :shot(shot) {
+        any point in job.points {
+          point.number == shot.number
+            and (job.typed_codes.get(shot.number) else point.code) == shot.code
+        }
+      }
+    }
+}
+
 // Every shot with a distance of 0 is either deleted by a later record or listed.
 spec fn lists_zero_distances(items: [recheck.Item], records: [Record]) -> Bool {
   opaque
