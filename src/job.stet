@@ -43,10 +43,10 @@ pub fn Job.parse(text: Str) -> Job {
 
   claim if succeeds { are_points_of(result.records, result.points) }
   claim if succeeds { result.name is not none }
-  claim if succeeds {
-    has_distinct_numbers(result.points) and keeps_typed_codes(result)
-  }
+  claim if succeeds { has_distinct_numbers(result.points) }
+  claim if succeeds { keeps_typed_codes(result) }
 
+  // Each of these doubts is on the list to recheck.
   claim if succeeds { lists_zero_distances(result.to_recheck, result.records) }
   claim if succeeds { lists_deleted_pegs(result.to_recheck, result.records) }
   claim if succeeds { lists_corrected_pegs(result.to_recheck, result.records) }

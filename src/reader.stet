@@ -33,65 +33,11 @@ type Reader {
   }
 
 fn Reader.add(edit self, record: Record, line: Int) {
-  // A shot adds one point, which is placed from the latest setup and pole height.
-  claim if succeeds and record is :shot(shot) {
-    @job.points.size == old @job.points.size + 1
-      and is_placed(@job.points[@job.points.size - 1], shot, old self)
-  }
-
-  // No other record adds or removes a point.
-  claim if record is not :shot(_) { @job.points.size == old @job.points.size }
-
-  // A height correction changes the pole height of the earlier points that it covers, a
-  // code correction changes its point's code, and a deletion marks its point. Nothing else changes
-  // a point.
-  claim if succeeds {
-    every i in 0..old @job.points.size { is_updated((old @job.points)[i], @job.points[i], record) }
-  }
-
-  // Only POLE and STN change how later shots are placed, so a correction can't reach them.
-  claim if succeeds {
-    @pole == if record is :pole(height) { some(height) } else { old @pole }
-  }
-
-  claim if succeeds and record is :setup(setup) {
-    identical(@instrument, some((old self).set_up(setup)))
-  }
-
-  claim if record is not :setup(_) { identical(@instrument, old @instrument) }
-
-  claim if succeeds {
-    @has_shot_since_pole
-      == (record is :shot(_) or (old @has_shot_since_pole and record is not :pole(_)))
-  }
-
-  claim if succeeds and record is :shot(shot) and (old self).is_pole_in_doubt() {
-    @job.to_recheck.has(:doubtful_pole(line, shot.number))
-  }
-
   claim if succeeds { @job.records == old @job.records + [record] }
-  claim if succeeds {
-    every name: Text { is_control_updated(old self, self, name, record) }
-  }
-
-  // No record moves or removes a control point.
-  claim every name, control in old @controls { @controls.get(name) == control }
-
-  // Each DEL of a peg's point adds its own item to recheck, and no record takes one away.
-  claim if succeeds and record is :deletion(number) and was_pegged(old @job.records, number) {
-    @job.to_recheck == old @job.to_recheck + [recheck.Item.deleted_peg(line, number)]
-  }
-
-  claim every item in old @job.to_recheck { @job.to_recheck.has(item) }
-
-  // No record changes the level of a peg's point without that being listed, with its line.
-  claim if succeeds {
-    every i, point in old @job.points {
-      if was_pegged(old @job.records, point.number) and @job.points[i].level() != point.level() {
-        @job.to_recheck.has(:corrected_peg(line, point.number))
-      }
-    }
-  }
+  claim if succeeds { are_points_updated(old self, self, record) }
+  claim if succeeds { are_settings_updated(old self, self, record) }
+  claim if succeeds { are_doubts_listed(old self, self, record, line) }
+  claim keeps_earlier_work(old self, self, record)
 
   if @has_ended { fail BadRecord { reason: "there's a record after END" } }
   if (@job.name is none) != (record is :job(_)) {

@@ -26,31 +26,13 @@ spec fn has_latest_shot(reader: Reader) -> Bool {
 proof fn settings_stay_latest(before: Reader, after: Reader, record: Record) {
   require after.job.records == before.job.records + [record]
   require has_latest_settings(before), has_latest_figures(before)
-  require after.pole == if record is :pole(height) { some(height) } else { before.pole }
-  require if record is :setup(setup) {
-    before.set_up(setup) returns standing and identical(after.instrument, some(standing))
-  } else {
-    identical(after.instrument, before.instrument)
-  }
-
-  require every name: Text { is_control_updated(before, after, name, record) }
+  require are_settings_updated(before, after, record), keeps_earlier_work(before, after, record)
   claim has_latest_settings(after)
 }
 
-// A shot adds its point, and the earlier points change only as the record says.
-spec fn are_points_updated(before: Reader, after: Reader, record: Record) -> Bool {
-  after.job.points.size == before.job.points.size + (if record is :shot(_) { 1 } else { 0 })
-    and (if record is :shot(shot) {
-      is_placed(after.job.points[before.job.points.size], shot, before)
-    })
-    and every i in 0..before.job.points.size {
-      is_updated(before.job.points[i], after.job.points[i], record)
-    }
-}
-
 proof fn figures_stay_latest(before: Reader, after: Reader, record: Record) {
-  require after.job.records == before.job.records + [record],
-    are_points_updated(before, after, record)
+  require after.job.records == before.job.records + [record]
+  require are_points_updated(before, after, record)
   require has_latest_settings(before), has_latest_figures(before)
   claim has_latest_figures(after)
 }
@@ -118,11 +100,7 @@ proof fn zero_distances_are_listed(items: [recheck.Item], records: [Record], poi
 proof fn deleted_peg_is_listed(before: Reader, after: Reader, record: Record, line: Int) {
   require after.job.records == before.job.records + [record]
   require lists_deleted_pegs(before.job.to_recheck, before.job.records)
-  require every item in before.job.to_recheck { after.job.to_recheck.has(item) }
-  require if record is :deletion(number) and was_pegged(before.job.records, number) {
-    after.job.to_recheck.has(:deleted_peg(line, number))
-  }
-
+  require are_doubts_listed(before, after, record, line), keeps_earlier_work(before, after, record)
   claim lists_deleted_pegs(after.job.to_recheck, after.job.records)
 }
 
@@ -130,15 +108,8 @@ proof fn corrected_peg_is_listed(before: Reader, after: Reader, record: Record, 
   require after.job.records == before.job.records + [record]
   require has_latest_figures(before), has_latest_figures(after)
   require lists_corrected_pegs(before.job.to_recheck, before.job.records)
-  require every item in before.job.to_recheck { after.job.to_recheck.has(item) }
   require are_points_updated(before, after, record)
-  require every i, point in before.job.points {
-    if was_pegged(before.job.records, point.number)
-        and after.job.points[i].level() != point.level() {
-      after.job.to_recheck.has(:corrected_peg(line, point.number))
-    }
-  }
-
+  require are_doubts_listed(before, after, record, line), keeps_earlier_work(before, after, record)
   claim lists_corrected_pegs(after.job.to_recheck, after.job.records)
 
   prove every number in before.pegs {
@@ -152,10 +123,6 @@ proof fn doubtful_pole_is_listed(before: Reader, after: Reader, record: Record, 
   require before.pole == latest_pole(before.job.records)
   require has_latest_figures(before), has_latest_shot(before)
   require lists_doubtful_poles(before.job.to_recheck, before.job.records)
-  require every item in before.job.to_recheck { after.job.to_recheck.has(item) }
-  require if record is :shot(shot) and before.is_pole_in_doubt() {
-    after.job.to_recheck.has(:doubtful_pole(line, shot.number))
-  }
-
+  require are_doubts_listed(before, after, record, line), keeps_earlier_work(before, after, record)
   claim lists_doubtful_poles(after.job.to_recheck, after.job.records)
 }
