@@ -1,8 +1,9 @@
-// Decides which outlines get an area, and which get a length.
+// Decides which outlines get an area, and which get a length. A wall or a trench edge that ends
+// with the end code is measured as a line, and any other outline as a ring.
 part proofs/features
 
 import ./codes
-import ./geometry { after, crosses_at, is_area_of, lie_in_line, never_crosses }
+import ./geometry { after, is_area_of, lie_in_line, ring_crosses_at, ring_never_crosses }
 import ./outlines { Outline }
 import ./points { Point }
 import ./units { Meters, Position, SquareMeters }
@@ -18,7 +19,7 @@ pub type Extent = area(SquareMeters) | length(Meters) | flawed(Flaw)
 pub type Feature { pub readonly outline: Outline, pub readonly extent: Extent }
   // An outline that was never closed, or that crosses or touches itself, has no area.
   claim if @extent is :area(_) { was_closed(@outline) }
-  claim if @extent is :area(_) { never_crosses(ring_of(places_of(@outline.points))) }
+  claim if @extent is :area(_) { ring_never_crosses(ring_of(places_of(@outline.points))) }
   // A line never has an area, and nothing else has a length.
   claim if was_ended_as_line(@outline) {
     @extent is not :area(_)
@@ -26,27 +27,27 @@ pub type Feature { pub readonly outline: Outline, pub readonly extent: Extent }
     @extent is not :length(_)
   }
 
-// An outline has an area just if it's sound, and a length just if it's a sound line. The area is
-// that of all its shots, and a flaw that's reported is really there.
+// An outline has an area just if it's a sound ring, and a length just if it's a sound line. The
+// area is that of all its shots, and a flaw that's reported is really there.
 pub spec fn is_measured_right(feature: Feature) -> Bool {
   opaque
 
-  (feature.extent is :area(_)) == is_sound(feature.outline)
+  (feature.extent is :area(_)) == is_sound_ring(feature.outline)
     and (feature.extent is :length(_)) == is_sound_line(feature.outline)
     and if was_ended_as_line(feature.outline) {
-      is_true_of_line(feature.extent, line_corners(feature.outline.points))
+      is_true_of_line(feature.extent, corners_of(feature.outline.points))
     } else {
-      is_true_of(feature.extent, feature.outline)
+      is_true_of_ring(feature.extent, feature.outline)
     }
 }
 
-spec fn is_sound(outline: Outline) -> Bool {
+spec fn is_sound_ring(outline: Outline) -> Bool {
   was_closed(outline)
-    and never_crosses(ring_of(places_of(outline.points)))
+    and ring_never_crosses(ring_of(places_of(outline.points)))
     and not lie_in_line(places_of(outline.points))
 }
 
-spec fn is_true_of(extent: Extent, outline: Outline) -> Bool {
+spec fn is_true_of_ring(extent: Extent, outline: Outline) -> Bool {
   places = places_of(outline.points)
   match extent {
     :area(area) => is_area_of(places, area)
@@ -55,9 +56,9 @@ spec fn is_true_of(extent: Extent, outline: Outline) -> Bool {
     :flawed(:encloses_nothing) => lie_in_line(places)
     :flawed(:crosses_itself(first, second)) => any i in 0..ring_of(places).size {
       any j in 0..ring_of(places).size {
-        crosses_at(ring_of(places), i, j)
-          and names_edge(first, outline.points, i)
-          and names_edge(second, outline.points, j)
+        ring_crosses_at(ring_of(places), i, j)
+          and names_ring_edge(first, outline.points, i)
+          and names_ring_edge(second, outline.points, j)
       }
     }
   }
@@ -69,14 +70,17 @@ spec fn was_closed(outline: Outline) -> Bool {
 
 spec fn places_of(points: [Point]) -> [Position] { points.map(point => point.prism.position) }
 
-// Every place is a corner, unless the next one on the way around is exactly the same.
+// Every point is a corner, unless the one before it is at exactly the same place.
+spec fn corners_of(points: [Point]) -> [Point] { points.deduped_by(point => point.prism.position) }
+
+// Every place is a corner of a ring, unless the next one on the way around is exactly the same.
 spec fn ring_of(places: [Position]) -> [Position] {
   opaque
 
-  range_list(0, places.size).flat_map(at => corner_at(places, at))
+  range_list(0, places.size).flat_map(at => ring_corner_at(places, at))
 }
 
-spec fn corner_at(places: [Position], at: Int) -> List<Position> {
+spec fn ring_corner_at(places: [Position], at: Int) -> List<Position> {
   if 0 <= at < places.size and places[at] != places[after(at, places.size)] {
     [places[at]]
   } else {
@@ -85,7 +89,7 @@ spec fn corner_at(places: [Position], at: Int) -> List<Position> {
 }
 
 // The edge's numbers are those of points at the two ends of the ring's edge `at`.
-spec fn names_edge(edge: Edge, points: [Point], at: Int) -> Bool {
+spec fn names_ring_edge(edge: Edge, points: [Point], at: Int) -> Bool {
   ring = ring_of(places_of(points))
   0 <= at < ring.size
     and has_point(points, edge.from, ring[at])
@@ -103,8 +107,8 @@ pub spec fn was_ended_as_line(outline: Outline) -> Bool {
 
 spec fn is_sound_line(outline: Outline) -> Bool {
   was_ended_as_line(outline)
-    and line_corners(outline.points).size >= 2
-    and geometry.line_never_crosses(places_of(line_corners(outline.points)))
+    and corners_of(outline.points).size >= 2
+    and geometry.line_never_crosses(places_of(corners_of(outline.points)))
 }
 
 // Adding up the edges is left to `geometry.length`, which is only tested.
@@ -123,11 +127,6 @@ spec fn is_true_of_line(extent: Extent, line: [Point]) -> Bool {
   }
 }
 
-// Every point is a corner of a line, unless the one before it is at exactly the same place.
-spec fn line_corners(points: [Point]) -> [Point] {
-  points.deduped_by(point => point.prism.position)
-}
-
 // Measuring the angle is left to `geometry.is_sharp`, which is only tested.
 spec fn is_sharp_at(line: [Point], at: Int) -> Bool {
   places = places_of(line)
@@ -142,7 +141,8 @@ pub fn Feature.new(outline: Outline) -> Feature {
   claim result.outline == outline
   claim is_measured_right(result)
 
-  // `never_crosses` lets neighboring edges off, but they can't run back over each other either.
+  // `ring_never_crosses` lets neighboring edges off, but they can't run back over each other
+  // either.
   claim if result.extent is :area(_) {
     not geometry.has_corner_on_another_edge(ring_of(places_of(outline.points)))
   }
@@ -150,28 +150,28 @@ pub fn Feature.new(outline: Outline) -> Feature {
   proof sound_outline_never_doubles_back(outline)
   Feature {
     outline,
-    extent: if outline.is_line() { measure_line(outline.points) } else { measure(outline) },
+    extent: if outline.is_line() { measure_line(outline.points) } else { measure_ring(outline) },
   }
 }
 
-fn measure(outline: Outline) -> Extent {
-  claim (result is :area(_)) == is_sound(outline)
-  claim is_true_of(result, outline)
+fn measure_ring(outline: Outline) -> Extent {
+  claim (result is :area(_)) == is_sound_ring(outline)
+  claim is_true_of_ring(result, outline)
 
   if not outline.is_closed() { return :flawed(:never_closed) }
-  points = corners(outline.points)
-  ring = positions(points)
+  corners = ring_corners(outline.points)
+  ring = positions(corners)
   proof ring_has_the_same_area(places_of(outline.points))
   proof ring_is_in_line_if_the_places_are(places_of(outline.points))
-  if geometry.find_crossing(ring) is some((first, second)) {
-    return :flawed(:crosses_itself(edge(points, first), edge(points, second)))
+  if geometry.find_ring_crossing(ring) is some((first, second)) {
+    return :flawed(:crosses_itself(edge(corners, first), edge(corners, second)))
   }
 
   if geometry.area(ring) is some(area) { :area(area) } else { :flawed(:encloses_nothing) }
 }
 
 fn measure_line(points: [Point]) -> Extent {
-  spec line = line_corners(points)
+  spec line = corners_of(points)
   claim (result is :length(_)) == (line.size >= 2 and geometry.line_never_crosses(places_of(line)))
   claim is_true_of_line(result, line)
 
@@ -188,7 +188,7 @@ fn measure_line(points: [Point]) -> Extent {
 // Returns the number of the first corner where a line that has a length turns sharply back. Real
 // shots are never exactly in line, so that's all that shows of a wall that was shot out of order.
 pub fn Feature.sharp_corner(self) -> Size? {
-  spec line = line_corners(@outline.points)
+  spec line = corners_of(@outline.points)
   claim if result is some(number) {
     @extent is :length(_) and any at in 0..line.size {
       line[at].number == number and is_sharp_at(line, at) and is_blunt_before(line, at)
@@ -210,7 +210,7 @@ pub fn Feature.sharp_corner(self) -> Size? {
 }
 
 // Shooting a corner twice in a row, or closing on the first corner, isn't a crossing.
-fn corners(points: [Point]) -> List<Point> {
+fn ring_corners(points: [Point]) -> List<Point> {
   claim places_of(result) == ring_of(places_of(points))
   claim every corner in result { points.has(corner) }
 
@@ -232,8 +232,9 @@ fn without_repeats(points: [Point]) -> List<Point> {
 
 fn positions(points: [Point]) -> List<Position> { points.map(point => point.prism.position) }
 
-fn edge(ring: [Point], index: Size) -> Edge {
-  Edge { from: ring[index].number, to: ring[(index + 1) % ring.size].number }
+// Only a ring has an edge from its last corner, which leads back to its first.
+fn edge(corners: [Point], index: Size) -> Edge {
+  Edge { from: corners[index].number, to: corners[(index + 1) % corners.size].number }
 }
 
 pub fn Flaw.text(self) -> Text {

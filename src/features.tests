@@ -33,7 +33,7 @@ test "a figure of eight that meets at a corner gets no area" {
     is :flawed(:crosses_itself(_, _))
 }
 
-test "a point or a line encloses nothing" {
+test "a ring with fewer than three corners, or with them all in line, encloses nothing" {
   expect extent_of([(0, 0)]) == :flawed(:encloses_nothing)
   expect extent_of([(0, 0), (1, 1)]) == :flawed(:encloses_nothing)
   expect extent_of([(0, 0), (2, 2), (1, 1)]) == :flawed(:encloses_nothing)

@@ -30,8 +30,8 @@ pub spec fn after(at: Int, size: Int) -> Int {
   if at + 1 == size { 0 } else { at + 1 }
 }
 
-// Edges i and j aren't neighbors, and yet they share a point.
-pub spec fn crosses_at(ring: [Position], i: Int, j: Int) -> Bool {
+// A ring's edges i and j aren't neighbors, and yet they share a point.
+pub spec fn ring_crosses_at(ring: [Position], i: Int, j: Int) -> Bool {
   opaque
 
   0 <= i
@@ -40,11 +40,11 @@ pub spec fn crosses_at(ring: [Position], i: Int, j: Int) -> Bool {
     and share_a_point(ring[i], ring[i + 1], ring[j], ring[after(j, ring.size)])
 }
 
-pub spec fn never_crosses(ring: [Position]) -> Bool {
+pub spec fn ring_never_crosses(ring: [Position]) -> Bool {
   opaque
 
   every i in 0..ring.size {
-    every j in 0..ring.size { not crosses_at(ring, i, j) }
+    every j in 0..ring.size { not ring_crosses_at(ring, i, j) }
   }
 }
 
@@ -85,7 +85,7 @@ pub spec fn line_crosses_at(line: [Position], i: Int, j: Int) -> Bool {
 }
 
 // None of the line's first `count` edges meets a later one.
-pub spec fn is_clear_before(line: [Position], count: Int) -> Bool {
+pub spec fn line_is_clear_before(line: [Position], count: Int) -> Bool {
   every i in 0..count {
     every j in 0..line.size { not line_crosses_at(line, i, j) }
   }
@@ -94,13 +94,13 @@ pub spec fn is_clear_before(line: [Position], count: Int) -> Bool {
 pub spec fn line_never_crosses(line: [Position]) -> Bool {
   opaque
 
-  is_clear_before(line, line.size)
+  line_is_clear_before(line, line.size)
 }
 
 // Edge i is the earliest that meets a later one, and j is the earliest that it meets.
 pub spec fn line_first_crosses_at(line: [Position], i: Int, j: Int) -> Bool {
   line_crosses_at(line, i, j)
-    and is_clear_before(line, i)
+    and line_is_clear_before(line, i)
     and every earlier in 0..j { not line_crosses_at(line, i, earlier) }
 }
 
@@ -172,15 +172,15 @@ fn edges_meet(a: Position, b: Position, c: Position, d: Position) -> Bool {
     and not are_on_one_side(c, d, a, b)
 }
 
-// Returns the first two edges that cross or touch, and aren't neighbors. An edge that doubles back
-// over its neighbor is found too, unless the ring has only three corners, since it then ends on an
-// edge or passes through a corner.
-pub fn find_crossing(ring: [Position]) -> (Size, Size)? {
-  claim if result is some((i, j)) { crosses_at(ring, i, j) } else { never_crosses(ring) }
+// Returns the first two edges of a ring that cross or touch, and aren't neighbors. An edge that
+// doubles back over its neighbor is found too, unless the ring has only three corners, since it
+// then ends on an edge or passes through a corner.
+pub fn find_ring_crossing(ring: [Position]) -> (Size, Size)? {
+  claim if result is some((i, j)) { ring_crosses_at(ring, i, j) } else { ring_never_crosses(ring) }
 
   for i in 0..ring.size {
     invariant every done in 0..i {
-      every j in 0..ring.size { not crosses_at(ring, done, j) }
+      every j in 0..ring.size { not ring_crosses_at(ring, done, j) }
     }
 
     for j in i + 2..ring.size {
@@ -209,7 +209,7 @@ pub fn find_line_crossing(line: [Position]) -> (Size, Size)? {
   }
 
   for i in 0..line.size - 2 {
-    invariant is_clear_before(line, i)
+    invariant line_is_clear_before(line, i)
 
     if runs_back(line[i], line[i + 1], line[i + 2]) { return (i, i + 1) }
     for j in i + 2..line.size - 1 {

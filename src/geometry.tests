@@ -10,7 +10,7 @@ fn in_meters(corners: [(Int, Int)]) -> List<Position> {
 
 test "a concave ring has the same area in either direction" {
   ring = in_meters([(0, 0), (4, 0), (4, 1), (1, 1), (1, 3), (0, 3)])
-  expect find_crossing(ring) is none
+  expect find_ring_crossing(ring) is none
   expect area(ring) == 6 and area(ring.reversed()) == 6
 }
 
@@ -28,20 +28,20 @@ test "a sliver that isn't quite in line has an area, even if that rounds to noth
 test "the largest ring has an exact area" {
   far = 40_000_000
   ring = in_meters([(-far, -far), (far, -far), (far, far), (-far, far)])
-  expect find_crossing(ring) is none and area(ring) == 6_400_000_000_000_000
+  expect find_ring_crossing(ring) is none and area(ring) == 6_400_000_000_000_000
 }
 
-test "crossing, touching and doubling back are all found" {
-  expect find_crossing(in_meters([(0, 0), (2, 2), (2, 0), (0, 2)])) == (0, 2)
-  expect find_crossing(in_meters([(0, 0), (2, 0), (0, 2), (2, 2)])) == (1, 3)
-  expect find_crossing(in_meters([(0, 0), (4, 0), (4, 2), (2, 0), (0, 2)])) == (0, 2)
-  expect find_crossing(in_meters([(0, 0), (4, 0), (2, 0), (2, 2)])) == (0, 2)
+test "a ring that crosses, touches or doubles back over itself is found" {
+  expect find_ring_crossing(in_meters([(0, 0), (2, 2), (2, 0), (0, 2)])) == (0, 2)
+  expect find_ring_crossing(in_meters([(0, 0), (2, 0), (0, 2), (2, 2)])) == (1, 3)
+  expect find_ring_crossing(in_meters([(0, 0), (4, 0), (4, 2), (2, 0), (0, 2)])) == (0, 2)
+  expect find_ring_crossing(in_meters([(0, 0), (4, 0), (2, 0), (2, 2)])) == (0, 2)
 }
 
 test "a miss by a millimeter on a national grid isn't a crossing" {
   (east, north) = (32_500_000_000, 5_800_000_000)
   corners = [(0, 0), (4000, 0), (4000, 2000), (2000, 1), (0, 2000)]
-  expect find_crossing(corners.map(((x, y)) => at(east + x, north + y))) is none
+  expect find_ring_crossing(corners.map(((x, y)) => at(east + x, north + y))) is none
 }
 
 // Walks along an edge in steps of 1/840. Edges on a grid of 3 by 3 can only meet at such a step,

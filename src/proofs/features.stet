@@ -3,7 +3,7 @@ part of features
 
 // The corners among the first `count` places.
 spec fn corners_before(places: [Position], count: Int) -> [Position] {
-  range_list(0, count).flat_map(at => corner_at(places, at))
+  range_list(0, count).flat_map(at => ring_corner_at(places, at))
 }
 
 // Those corners, and then the place that the last of them leads to.
@@ -45,21 +45,19 @@ proof fn path_has_every_place(places: [Position], at: Int) {
   }
 }
 
-spec fn merged(points: [Point]) -> [Point] { points.deduped_by(point => point.prism.position) }
-
 proof fn merging_leaves_the_path(points: [Point], at: Int) {
   require 0 <= at < points.size
-  claim places_of(merged(points[..at + 1])) == path_to(places_of(points), at)
-  claim every corner in merged(points[..at + 1]) { points.has(corner) }
+  claim places_of(corners_of(points[..at + 1])) == path_to(places_of(points), at)
+  claim every corner in corners_of(points[..at + 1]) { points.has(corner) }
 
   if at > 0 { merging_leaves_the_path(points, at - 1) }
 }
 
 proof fn merging_leaves_the_ring(points: [Point]) {
-  spec kept = places_of(merged(points))
+  spec kept = places_of(corners_of(points))
   claim ring_of(places_of(points))
     == if kept.size > 0 and kept[kept.size - 1] == kept[0] { kept[..kept.size - 1] } else { kept }
-  claim every corner in merged(points) { points.has(corner) }
+  claim every corner in corners_of(points) { points.has(corner) }
 
   if points.size > 0 {
     merging_leaves_the_path(points, points.size - 1)
@@ -119,7 +117,7 @@ proof fn ring_has_the_same_area(places: [Position]) {
 
 proof fn sound_outline_never_doubles_back(outline: Outline) {
   spec places = places_of(outline.points)
-  claim if is_sound(outline) { not geometry.has_corner_on_another_edge(ring_of(places)) }
+  claim if is_sound_ring(outline) { not geometry.has_corner_on_another_edge(ring_of(places)) }
 
   ring_is_in_line_if_the_places_are(places)
   geometry.sound_ring_never_doubles_back(ring_of(places))

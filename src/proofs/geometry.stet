@@ -180,9 +180,11 @@ proof fn three_on_a_line(p: Position, q: Position, a: Position, b: Position, c: 
 }
 
 pub proof fn sound_ring_never_doubles_back(ring: [Position]) {
-  claim if never_crosses(ring) and not lie_in_line(ring) { not has_corner_on_another_edge(ring) }
+  claim if ring_never_crosses(ring) and not lie_in_line(ring) {
+    not has_corner_on_another_edge(ring)
+  }
 
-  if never_crosses(ring) and not lie_in_line(ring) {
+  if ring_never_crosses(ring) and not lie_in_line(ring) {
     prove every edge in 0..ring.size {
       every corner in 0..ring.size { not is_on_another_edge(ring, edge, corner) }
     } by {
@@ -213,7 +215,7 @@ proof fn triangle_is_flat(ring: [Position], edge: Int, corner: Int) {
 // With four corners or more, one of the corner's own two edges isn't a neighbor of the other edge.
 proof fn one_of_its_edges_crosses(ring: [Position], edge: Int, corner: Int) {
   require ring.size != 3, is_on_another_edge(ring, edge, corner)
-  claim not never_crosses(ring)
+  claim not ring_never_crosses(ring)
 
   spec previous = if corner == 0 { ring.size - 1 } else { corner - 1 }
   spec own = if after(corner, ring.size) == edge { previous } else { corner }
@@ -226,7 +228,7 @@ proof fn one_of_its_edges_crosses(ring: [Position], edge: Int, corner: Int) {
   )
 
   // So the corner is where those two edges cross.
-  prove crosses_at(ring, min(edge, own), max(edge, own))
+  prove ring_crosses_at(ring, min(edge, own), max(edge, own))
 }
 
 proof fn end_is_on_its_edge(a: Position, b: Position, p: Position, c: Position, d: Position) {
