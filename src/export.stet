@@ -49,7 +49,7 @@ spec fn shows_feature(entry: FeatureEntry, feature: Feature, typed_codes: TypedC
     and entry.line == (if features.was_ended_as_line(feature.outline) { some(true) } else { none })
     and match feature.extent {
       :area(area) => entry.area == area and entry.length is none
-      :length(length) => entry.area is none and entry.length == length
+      :length(length, _) => entry.area is none and entry.length == length
       :flawed(_) => entry.area is none and entry.length is none
     }
 }
@@ -90,7 +90,7 @@ fn feature_entry(feature: Feature, typed_codes: TypedCodes) -> FeatureEntry {
     closed: feature.outline.is_closed(),
     line: if feature.outline.is_line() { true } else { none },
     area: if feature.extent is :area(area) { area } else { none },
-    length: if feature.extent is :length(length) { length } else { none },
+    length: if feature.extent is :length(length, _) { length } else { none },
     points: point_entries(feature.outline.points, typed_codes),
   }
 }

@@ -14,7 +14,9 @@ pub data Edge { from: Size, to: Size }
 // Why a line gets no length, or any other outline no area.
 pub type Flaw = never_closed | crosses_itself(Edge, Edge) | encloses_nothing | too_few_corners
 
-pub type Extent = area(SquareMeters) | length(Meters) | flawed(Flaw)
+// A line keeps its length even if it turns sharply back, and `sharp_corner` is the number of the
+// first point where it does.
+pub type Extent = area(SquareMeters) | length(Meters, sharp_corner: Size?) | flawed(Flaw)
 
 pub type Feature { pub readonly outline: Outline, pub readonly extent: Extent }
   // An outline that was never closed, or that crosses or touches itself, has no area.
@@ -24,7 +26,7 @@ pub type Feature { pub readonly outline: Outline, pub readonly extent: Extent }
   claim if was_ended_as_line(@outline) {
     @extent is not :area(_)
   } else {
-    @extent is not :length(_)
+    @extent is not :length(_, _)
   }
 
 // An outline has an area just if it's a sound ring, and a length just if it's a sound line. The
@@ -33,7 +35,7 @@ pub spec fn is_measured_right(feature: Feature) -> Bool {
   opaque
 
   (feature.extent is :area(_)) == is_sound_ring(feature.outline)
-    and (feature.extent is :length(_)) == is_sound_line(feature.outline)
+    and (feature.extent is :length(_, _)) == is_sound_line(feature.outline)
     and if was_ended_as_line(feature.outline) {
       is_true_of_line(feature.extent, corners_of(feature.outline.points))
     } else {
@@ -51,7 +53,7 @@ spec fn is_true_of_ring(extent: Extent, outline: Outline) -> Bool {
   places = places_of(outline.points)
   match extent {
     :area(area) => is_area_of(places, area)
-    :length(_) | :flawed(:too_few_corners) => false
+    :length(_, _) | :flawed(:too_few_corners) => false
     :flawed(:never_closed) => not was_closed(outline)
     :flawed(:encloses_nothing) => lie_in_line(places)
     :flawed(:crosses_itself(first, second)) => any i in 0..ring_of(places).size {
@@ -114,7 +116,9 @@ spec fn is_sound_line(outline: Outline) -> Bool {
 // Adding up the edges is left to `geometry.length`, which is only tested.
 spec fn is_true_of_line(extent: Extent, line: [Point]) -> Bool {
   match extent {
-    :length(length) => length == geometry.length(places_of(line))
+    :length(length, sharp_corner) => {
+      length == geometry.length(places_of(line)) and names_first_sharp_corner(sharp_corner, line)
+    }
     :area(_) | :flawed(:never_closed | :encloses_nothing) => false
     :flawed(:too_few_corners) => line.size < 2
     :flawed(:crosses_itself(first, second)) => any i in 0..line.size - 1 {
@@ -124,6 +128,13 @@ spec fn is_true_of_line(extent: Extent, line: [Point]) -> Bool {
           and second == Edge { from: line[j].number, to: line[j + 1].number }
       }
     }
+  }
+}
+
+spec fn names_first_sharp_corner(named: Size?, line: [Point]) -> Bool {
+  number = named else return is_blunt_before(line, line.size)
+  any at in 0..line.size {
+    line[at].number == number and is_sharp_at(line, at) and is_blunt_before(line, at)
   }
 }
 
@@ -172,38 +183,30 @@ fn measure_ring(outline: Outline) -> Extent {
 
 fn measure_line(points: [Point]) -> Extent {
   spec line = corners_of(points)
-  claim (result is :length(_)) == (line.size >= 2 and geometry.line_never_crosses(places_of(line)))
+  claim (result is :length(_, _))
+    == (line.size >= 2 and geometry.line_never_crosses(places_of(line)))
   claim is_true_of_line(result, line)
 
-  kept = without_repeats(points)
-  if kept.size < 2 { return :flawed(:too_few_corners) }
-  places = positions(kept)
+  corners = without_repeats(points)
+  if corners.size < 2 { return :flawed(:too_few_corners) }
+  places = positions(corners)
   if geometry.find_line_crossing(places) is some((first, second)) {
-    return :flawed(:crosses_itself(edge(kept, first), edge(kept, second)))
+    return :flawed(:crosses_itself(edge(corners, first), edge(corners, second)))
   }
 
-  :length(geometry.length(places))
+  :length(geometry.length(places), first_sharp_corner(corners))
 }
 
-// Returns the number of the first corner where a line that has a length turns sharply back. Real
-// shots are never exactly in line, so that's all that shows of a wall that was shot out of order.
-pub fn Feature.sharp_corner(self) -> Size? {
-  spec line = corners_of(@outline.points)
-  claim if result is some(number) {
-    @extent is :length(_) and any at in 0..line.size {
-      line[at].number == number and is_sharp_at(line, at) and is_blunt_before(line, at)
-    }
-  } else {
-    @extent is not :length(_) or is_blunt_before(line, line.size)
-  }
+// Real shots are never exactly in line, so a sharp corner is all that shows of a wall that was shot
+// out of order.
+fn first_sharp_corner(corners: [Point]) -> Size? {
+  claim names_first_sharp_corner(result, corners)
 
-  if @extent is not :length(_) { return none }
-  kept = without_repeats(@outline.points)
-  places = positions(kept)
-  for at in 1..kept.size - 1 {
-    invariant is_blunt_before(line, at)
+  for at in 1..corners.size - 1 {
+    invariant is_blunt_before(corners, at)
 
-    if geometry.is_sharp(places[at - 1], places[at], places[at + 1]) { return kept[at].number }
+    (from, to) = (corners[at - 1].prism.position, corners[at + 1].prism.position)
+    if geometry.is_sharp(from, corners[at].prism.position, to) { return corners[at].number }
   }
 
   none

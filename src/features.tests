@@ -41,16 +41,20 @@ test "a ring with fewer than three corners, or with them all in line, encloses n
 
 test "a wall or a trench edge that ends with the end code gets its length, but a pit doesn't" {
   places = [(0, 0), (3, 0), (0, 4)]
-  expect extent_of(places, each("W1 EN", "t02 en")) == :length(8)
+  expect extent_of(places, each("W1 EN", "t02 en")) == :length(8, none)
   expect extent_of(places, each("P1 EN", "W1")) == :flawed(:never_closed)
   expect extent_of(places, "W1 CL") == :area(6)
 }
 
 test "shots in a row at one place are one corner of a line, named by the first" {
-  expect extent_of([(0, 0), (0, 0), (3, 4), (3, 4)], "W1 EN") == :length(5)
+  expect extent_of([(0, 0), (0, 0), (3, 4), (3, 4)], "W1 EN") == :length(5, none)
   expect extent_of(List.filled(each(1..=3), (2, 2)), "W1 EN") == :flawed(:too_few_corners)
   expect extent_of([(0, 0), (0, 0), (3, 0), (3, 0), (1, 0), (1, 0)], "W1 EN")
     == :flawed(:crosses_itself(Edge { from: 1, to: 3 }, Edge { from: 3, to: 5 }))
+}
+
+test "a line that turns sharply back keeps its length, and names the first such corner" {
+  expect extent_of([(0, 0), (24, 0), (24, 0), (0, 1), (24, 1)], "W1 EN") == :length(72.021, 2)
 }
 
 test "a line that ends exactly on its start gets no length" {

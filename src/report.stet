@@ -31,7 +31,7 @@ fn summary(feature: Feature) -> Text {
   label = feature.outline.label
   extent = match feature.extent {
     :area(area) => "area {area} m2"
-    :length(length) => "line, length {length} m"
+    :length(length, _) => "line, length {length} m"
     :flawed(flaw) if feature.outline.is_line() => "line, no length: it {flaw.text()}"
     :flawed(flaw) => "no area: it {flaw.text()}"
   }

@@ -20,7 +20,7 @@ fn expected_extent(feature: Feature) -> Text {
   is_line = feature.outline.points.last()?.code is some("W1 EN" | "T2 EN")
   lack = if is_line { "line, no length" } else { "no area" }
   match feature.extent {
-    :length(length) => "line, length {length} m"
+    :length(length, _) => "line, length {length} m"
     :flawed(:too_few_corners) => "line, no length: it has fewer than two corners"
     :area(area) => "area {area} m2"
     :flawed(:never_closed) => "no area: it was never closed"

@@ -48,7 +48,7 @@ pub fn Survey.new(job: Job) -> Survey {
 
   // So is every line that has a length, and yet turns sharply back.
   claim every feature in result.features {
-    if feature.sharp_corner() is some(number) {
+    if feature.extent is :length(_, some(number)) {
       result.to_recheck.has(:sharp_corner(feature.outline.name(), number))
     }
   }
@@ -69,7 +69,7 @@ pub fn Survey.new(job: Job) -> Survey {
   for feature in measured {
     if feature.extent is :flawed(flaw) {
       to_recheck.push(:flawed_outline(feature.outline.name(), flaw))
-    } else if feature.sharp_corner() is some(number) {
+    } else if feature.extent is :length(_, some(number)) {
       to_recheck.push(:sharp_corner(feature.outline.name(), number))
     }
   }

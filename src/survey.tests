@@ -125,7 +125,7 @@ test "just the doubtful codes and the doubtful outlines are to be rechecked" (st
   survey = Survey(parsed)
   for feature in survey.features {
     if feature.extent is :flawed(flaw) { expected.push("{feature.outline.name()} {flaw.text()}") }
-    if feature.sharp_corner() is some(number) {
+    if feature.extent is :length(_, some(number)) {
       expected.push(recheck.Item.sharp_corner(feature.outline.name(), number).message())
     }
   }
@@ -222,7 +222,8 @@ test "a straight wall is listed just if it's shot out of order, and otherwise ha
   is_in_order = places.is_sorted() or places.reversed().is_sorted()
   expect survey.to_recheck.size == if is_in_order { 0 } else { 1 }
   if is_in_order {
-    expect survey.features[0].extent is :length(length) and (length.units - 100 * span).abs() <= 2
+    expect survey.features[0].extent is :length(length, _)
+      and (length.units - 100 * span).abs() <= 2
   }
 }
 
@@ -240,7 +241,7 @@ test "a line with a length is listed at just its first corner of less than 10 de
   }))
 
   var expected = List<recheck.Item>()
-  if survey.features is [wall] and wall.extent is :length(_) {
+  if survey.features is [wall] and wall.extent is :length(_, _) {
     var corners = copy wall.outline.points
     corners.dedup_by(point => point.prism.position)
     for at in 1..corners.size - 1 {
