@@ -204,8 +204,14 @@ pub fn assemble(points: [Point]) -> Assembly {
   proof runs_are_complete(assembler.assembly.outlines, assembler.open, points)
   passed = assembler.passed_starts()
   proof passed_starts_are_complete(assembler, points, passed)
-  var assembly = without_canceled_outlines(assembler.assembly)
+  var assembly = take assembler.assembly
+  assembly.to_recheck.append(missing_starts(assembly.outlines))
   assembly.to_recheck.append(passed)
+  assembly.cancel_outlines()
+
+  // The deleted points come first so far, and then each canceled outline's. They're shown as one
+  // table, by number, even if they weren't shot in that order.
+  assembly.canceled.sort_by(point => point.number)
   assembly
 }
 
@@ -275,41 +281,44 @@ fn Assembler.passed_starts(self) -> List<recheck.Item> {
   items
 }
 
-// Moves the points of canceled outlines to `canceled`, and notes codes that had no open outline.
-fn without_canceled_outlines(assembly: Assembly) -> Assembly {
-  proved require every outline in assembly.outlines { has_only_own_points(outline) }
-  claim every point: Point { times_listed(result, point) == times_listed(assembly, point) }
-  claim every outline in result.outlines { assembly.outlines.has(outline) }
-  spec all_runs = assembly.outlines.map(outline => outline.points)
-  claim result.outlines.map(outline => outline.points)
-    == all_runs.filter(run => not was_canceled(run))
-  claim result.alone == assembly.alone
-  claim result.to_recheck.is_empty()
-    == (assembly.to_recheck.is_empty() and every run in all_runs { was_started(run) })
-  claim is_permutation(
-    result.canceled,
-    assembly.canceled + all_runs.filter(run => was_canceled(run)).flat_map(run => run),
-  )
+// An item for each outline that began with a code for a label that wasn't open.
+fn missing_starts(outlines: [Outline]) -> List<recheck.Item> {
+  proved require every outline in outlines { has_only_own_points(outline) }
+  claim result.is_empty() == every outline in outlines { was_started(outline.points) }
 
-  var kept = Assembly { ..assembly, outlines: [] }
-  for at, outline in assembly.outlines {
-    invariant kept.outlines.map(each => each.points)
-      == all_runs[..at].filter(run => not was_canceled(run))
-    invariant kept.canceled
-      == assembly.canceled + all_runs[..at].filter(run => was_canceled(run)).flat_map(run => run)
-    invariant kept.to_recheck.is_empty()
-      == (assembly.to_recheck.is_empty() and every run in all_runs[..at] { was_started(run) })
-
-    is_canceled = outline.ends_with(:cancel)
-    if is_canceled and outline.points.size == 1 {
-      kept.to_recheck.push(:nothing_to_cancel(outline.label, outline.points[0].number))
-    } else if not outline.has_start() {
-      kept.to_recheck.push(:no_start(outline.name()))
+  var items = List<recheck.Item>()
+  for outline in outlines {
+    if outline.has_start() { continue }
+    if outline.points.size == 1 and outline.ends_with(:cancel) {
+      items.push(:nothing_to_cancel(outline.label, outline.points[0].number))
+    } else {
+      items.push(:no_start(outline.name()))
     }
-
-    if is_canceled { kept.canceled.extend(outline.points) } else { kept.outlines.push(outline) }
   }
 
-  kept.canceled.sort_by(point => point.number)
-  kept
+  items
+}
+
+// Moves the points of each outline that ends with a cancel to the end of `canceled`.
+fn Assembly.cancel_outlines(edit self) {
+  proved require every outline in @outlines { has_only_own_points(outline) }
+  claim every point: Point { times_listed(self, point) == times_listed(old self, point) }
+  claim every outline in @outlines { (old @outlines).has(outline) }
+  spec all_runs = (old @outlines).map(outline => outline.points)
+  claim @outlines.map(outline => outline.points) == all_runs.filter(run => not was_canceled(run))
+  claim @canceled == old @canceled + all_runs.filter(run => was_canceled(run)).flat_map(run => run)
+  claim @alone == old @alone and @to_recheck == old @to_recheck
+
+  for at, outline in replace(edit @outlines, []) {
+    invariant @outlines.map(each => each.points)
+      == all_runs[..at].filter(run => not was_canceled(run))
+    invariant @canceled
+      == old @canceled + all_runs[..at].filter(run => was_canceled(run)).flat_map(run => run)
+
+    if outline.ends_with(:cancel) {
+      @canceled.extend(outline.points)
+    } else {
+      @outlines.push(outline)
+    }
+  }
 }
