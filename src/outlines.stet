@@ -21,10 +21,6 @@ fn Outline.ends_with(self, action: Action) -> Bool {
   @points.last() is some(last) and codes.parse(last.code) == :outline(@label, action)
 }
 
-fn Outline.has_start(self) -> Bool {
-  @points.first() is some(first) and codes.parse(first.code) == :outline(@label, :start)
-}
-
 pub data Assembly {
   outlines: List<Outline> = [],  // in the order that they were started
   alone: List<Point> = [],
@@ -283,16 +279,15 @@ fn Assembler.passed_starts(self) -> List<recheck.Item> {
 
 // An item for each outline that began with a code for a label that wasn't open.
 fn missing_starts(outlines: [Outline]) -> List<recheck.Item> {
-  proved require every outline in outlines { has_only_own_points(outline) }
   claim result.is_empty() == every outline in outlines { was_started(outline.points) }
 
   var items = List<recheck.Item>()
   for outline in outlines {
-    if outline.has_start() { continue }
-    if outline.points.size == 1 and outline.ends_with(:cancel) {
-      items.push(:nothing_to_cancel(outline.label, outline.points[0].number))
-    } else {
-      items.push(:no_start(outline.name()))
+    first = outline.points[0]
+    match codes.parse(first.code) {
+      :outline(_, :start) => {}
+      :outline(_, :cancel) => items.push(:nothing_to_cancel(outline.label, first.number))
+      else => items.push(:no_start(outline.name()))
     }
   }
 
