@@ -159,10 +159,20 @@ pub fn Feature.new(outline: Outline) -> Feature {
   }
 
   proof sound_outline_never_doubles_back(outline)
-  Feature {
-    outline,
-    extent: if outline.is_line() { measure_line(outline.points) } else { measure_ring(outline) },
+  extent = if outline.is_line() { measure_line(outline.points) } else { measure_ring(outline) }
+  feature_of(outline, extent)
+}
+
+// The proof of Feature's own claims takes a long search anywhere that it can see the measuring.
+fn feature_of(outline: Outline, extent: Extent) -> Feature {
+  proved require if extent is :area(_) { is_sound_ring(outline) }
+  proved require if was_ended_as_line(outline) {
+    extent is not :area(_)
+  } else {
+    extent is not :length(_, _)
   }
+
+  Feature { outline, extent }
 }
 
 fn measure_ring(outline: Outline) -> Extent {

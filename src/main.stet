@@ -51,6 +51,8 @@ fn examine(text: Str) -> Findings {
   parsed = Job.parse(text) catch e { fail bad_line(e.number, e.reason) }
   var surveyed = Survey(parsed)
   compared = comparison.compare(text, parsed, surveyed)
+
+  // Only a job with nothing to recheck is compared, so this leaves the list in order.
   surveyed.to_recheck.append(compared.to_recheck())
   Findings { survey: surveyed, comparison: compared }
 }

@@ -201,7 +201,7 @@ pub fn assemble(points: [Point]) -> Assembly {
   passed = assembler.passed_starts()
   proof passed_starts_are_complete(assembler, points, passed)
   var assembly = take assembler.assembly
-  assembly.to_recheck.append(missing_starts(assembly.outlines))
+  assembly.to_recheck.append(assembler.missing_starts)
   assembly.to_recheck.append(passed)
   assembly.cancel_outlines()
 
@@ -218,12 +218,15 @@ data DeletedStart { number: Size, index: Size, points_before: Size }
 type Assembler {
   assembly: Assembly = Assembly {},
   open: Map<Label, Size> = Map(),
+  missing_starts: List<recheck.Item> = [],
   deleted_starts: List<DeletedStart> = [],  // in the order that they were shot
 }
   claim every label, index in @open {
     index < @assembly.outlines.size and @assembly.outlines[index].label == label
   }
   claim every outline in @assembly.outlines { has_only_own_points(outline) }
+  claim @missing_starts.is_empty()
+    == every outline in @assembly.outlines { was_started(outline.points) }
 
 fn Assembler.add(edit self, point: Point) {
   claim every other: Point {
@@ -253,12 +256,22 @@ fn Assembler.add(edit self, point: Point) {
       if action != :start and @open.get(label) is some(index) {
         @assembly.outlines[index].points.push(point)
       } else {
+        if missing_start(label, action, point) is some(item) { @missing_starts.push(item) }
         @open[label] = @assembly.outlines.size
         @assembly.outlines.push(Outline { label, points: [point] })
       }
 
       if action is :close | :end | :cancel { _ = @open.swap_remove(label) }
     }
+  }
+}
+
+// What's to be rechecked if an outline begins with this point.
+fn missing_start(label: Label, action: Action, first: Point) -> recheck.Item? {
+  match action {
+    :start => none
+    :cancel => :nothing_to_cancel(label, first.number)
+    :extend | :close | :end => :no_start(name_of(label, first))
   }
 }
 
@@ -271,23 +284,6 @@ fn Assembler.passed_starts(self) -> List<recheck.Item> {
     outline = @assembly.outlines[start.index]
     if outline.points.size > start.points_before {
       items.push(:deleted_start(outline.name(), start.number))
-    }
-  }
-
-  items
-}
-
-// An item for each outline that began with a code for a label that wasn't open.
-fn missing_starts(outlines: [Outline]) -> List<recheck.Item> {
-  claim result.is_empty() == every outline in outlines { was_started(outline.points) }
-
-  var items = List<recheck.Item>()
-  for outline in outlines {
-    first = outline.points[0]
-    match codes.parse(first.code) {
-      :outline(_, :start) => {}
-      :outline(_, :cancel) => items.push(:nothing_to_cancel(outline.label, first.number))
-      else => items.push(:no_start(outline.name()))
     }
   }
 
@@ -311,7 +307,7 @@ fn Assembly.cancel_outlines(edit self) {
       == old @canceled + all_runs[..at].filter(run => was_canceled(run)).flat_map(run => run)
 
     if outline.ends_with(:cancel) {
-      @canceled.extend(outline.points)
+      @canceled.append(outline.points)
     } else {
       @outlines.push(outline)
     }

@@ -1,4 +1,4 @@
-// The things that someone should look at before the trench is backfilled.
+// The things that someone should look at before the trench is backfilled, and their order.
 import ./codes { Label }
 import ./features { Flaw }
 import ./records { HeightCorrection }
@@ -19,6 +19,38 @@ pub type Item =
   | flawed_outline(outline: Text, Flaw)
   | sharp_corner(outline: Text, number: Size)
   | old_reader(finding: Text)
+
+// The list has these sections, in this order. Within one, the items stay in the order that they
+// were found, which its comment gives.
+type Section =
+  | lines_of_the_job  // by line. A FIX's range comes before its pegs, which are in the order shot
+  | missing_end
+  | zero_distances  // in the order shot
+  | unknown_codes   // in the order shot
+  | missing_starts  // in the order shot
+  | deleted_starts  // in the order shot
+  | features        // in the order that they were started
+  | old_reader      // its points, and then its outlines
+
+table section_of(item: Item) -> Section {
+  :doubtful_height_correction(_, _)                     => :lines_of_the_job
+  :corrected_peg(_, _) or :deleted_peg(_, _)            => :lines_of_the_job
+  :doubtful_pole(_, _)                                  => :lines_of_the_job
+  :nothing_to_delete(_, _) or :no_code_to_correct(_, _) => :lines_of_the_job
+  :no_end_record                                        => :missing_end
+  :zero_distance(_)                                     => :zero_distances
+  :unknown_code(_, _)                                   => :unknown_codes
+  :nothing_to_cancel(_, _) or :no_start(_)              => :missing_starts
+  :deleted_start(_, _)                                  => :deleted_starts
+  :flawed_outline(_, _) or :sharp_corner(_, _)          => :features
+  :old_reader(_)                                        => :old_reader
+}
+
+pub fn put_in_order(edit items: List<Item>) {
+  claim items.size == old items.size and every item in old items { items.has(item) }
+
+  items.sort_by_int(item => Int(section_of(item)))
+}
 
 pub fn Item.message(self) -> Text {
   match self {

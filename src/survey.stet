@@ -74,6 +74,7 @@ pub fn Survey.new(job: Job) -> Survey {
     }
   }
 
+  recheck.put_in_order(edit to_recheck)
   Survey {
     name: job.name else panic("a job that was parsed has a name"),
     features: measured,
