@@ -1,4 +1,5 @@
 import ./instrument { Prism }
+import ./sample_jobs { Typed, outline_code }
 import ./units { Position }
 
 // Numbers the points from 1. A code that begins with "-" is that of a deleted point.
@@ -90,55 +91,45 @@ test "a slip after a deleted start doesn't carry the outline past it" {
     == [`point 3 has the unknown code "W1 C", so it stands alone`]
 }
 
-table Typed          | text: Str {
-  wall_start         | "W1 ST"
-  wall               | "W1"
-  wall_close         | "W1 CL"
-  wall_end           | "W1 EN"
-  wall_cancel        | "W1 X"
-  pit_start          | "P1 ST"
-  pit                | "P1"
-  pit_close          | "P1 CL"
-  pit_end            | "P1 EN"
-  pit_cancel         | "P1 X"
-  deleted_close      | "-W1 CL"
-  deleted_end        | "-W1 EN"
-  deleted_cancel     | "-W1 X"
-  deleted_wall_start | "-W1 ST"
-  deleted_pit_start  | "-P1 ST"
-  find               | "FIND"
+type Coded = kept(Typed) | deleted(Typed)
+
+fn points_from(shots: [Coded]) -> List<Point> {
+  points_coded(shots.map(shot => match shot {
+    :kept(typed) => "{typed.text}"
+    :deleted(typed) => "-{typed.text}"
+  }))
 }
 
 // The model takes one label at a time, and cuts its points before a start and after an ending.
 fn model_runs(points: [Point], label: Str) -> List<List<Point>> {
   var runs: List<List<Point>> = [[]]
-  for point in points.filter(point => point.code.starts_with(label) and not point.is_deleted) {
-    if point.code.ends_with("ST") { runs.push([]) }
+  for point in points.filter(point => not point.is_deleted) {
+    code = outline_code(point.code) else continue
+    if code.label != label { continue }
+    if code.suffix == "ST" { runs.push([]) }
     runs[runs.size - 1].push(point)
-    if point.code[2..] is " CL" | " EN" | " X" { runs.push([]) }
+    if code.suffix is "CL" | "EN" | "X" { runs.push([]) }
   }
 
   runs.filter(run => not run.is_empty())
 }
 
-test "matches a model that takes one label at a time" (typed: List<Typed>) {
-  points = points_coded(typed.map(code => "{code.text}"))
+test "matches a model that takes one label at a time" (shots: [Coded]) {
+  points = points_from(shots)
   runs = (model_runs(points, "W1") + model_runs(points, "P1"))
     .filter(run => not run[run.size - 1].code.ends_with("X"))
     .sorted_by(run => run[0].number)
+  alone = points.filter(point => not point.is_deleted and outline_code(point.code) is none)
   assembly = assemble(points)
   expect assembly.outlines.map(outline => copy outline.points) == runs
-  expect assembly.alone == points.filter(point => point.code == "FIND")
+  expect assembly.alone == alone
   expect assembly.canceled
-    == points.filter(point => point.code != "FIND" and not runs.any(run => run.has(point)))
+    == points.filter(point => not alone.has(point) and not runs.any(run => run.has(point)))
 }
 
-test "just the deleted starts inside an outline are listed, last and in order" (
-  typed: List<Typed>,
-) {
+test "just the deleted starts inside an outline are listed, last and in order" (shots: [Coded]) {
   // The numbers count down, so that they can't stand in for the order of the shots.
-  points = points_coded(typed.map(code => "{code.text}"))
-    .map(point => Point { ..point, number: typed.size - point.number })
+  points = points_from(shots).map(point => Point { ..point, number: shots.size - point.number })
   var expected = List<recheck.Item>()
   for start in points.filter(point => point.is_deleted and point.code.ends_with("ST")) {
     label = start.code[..2]

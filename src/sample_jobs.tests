@@ -12,8 +12,21 @@ pub table Typed | text: Str {
   wall          | "W1"
   wall_close    | "W1 CL"
   wall_end      | "W1 EN"
+  wall_cancel   | "W1 X"
   find          | "FIND bronze coin"
   slip          | "W1 C"
+}
+
+// A code's two words, such as P1 and CL. The suffix is empty if the code only continues.
+pub data OutlineCode { label: Text, suffix: Text }
+
+// Reads a sample's code for a model, which mustn't rely on codes.parse. Returns none if the point
+// stands alone.
+pub fn outline_code(code: Str) -> OutlineCode? {
+  if code == Typed.find.text or code == Typed.slip.text { return none }
+  upper = code.upper_ascii()
+  (label, suffix) = upper.cut(' ')
+  OutlineCode { label: label.replace("0", ""), suffix: suffix else "" }
 }
 
 pub type Step =

@@ -1,5 +1,5 @@
 import ./report
-import ./sample_jobs { Small, Step, Steps, job_text }
+import ./sample_jobs { Small, Step, Steps, Typed, job_text, outline_code }
 import ./units { Angle, Meters, Position }
 
 table shots_in(step: Step) -> Int {
@@ -85,52 +85,64 @@ table place_on_list(item: recheck.Item) -> Int {
 // `due` is what's to be rechecked if the outline takes another point.
 data OpenOutline { name: Text, due: List<Text> = [] }
 
+// A model of what a job's codes leave to recheck, which takes the points in the order shot.
+type CodeModel { open: Map<Text, OpenOutline> = Map(), messages: List<Text> = [] }
+
+fn CodeModel.add_deleted(edit self, point: Point) {
+  code = outline_code(point.code) else return
+  if code.suffix == "ST" and edit @open.get(code.label) is some(outline) {
+    outline.due.push(
+      "{outline.name} runs on past the deleted start at point {point.number}, so it may be two "
+        + "outlines"
+    )
+  }
+}
+
+fn CodeModel.add_kept(edit self, point: Point) {
+  if point.code == Typed.slip.text {
+    @messages.push("point {point.number} has the unknown code \"W1 C\", so it stands alone")
+  }
+
+  code = outline_code(point.code) else return
+  name = "{code.label} from point {point.number}"
+  if code.suffix == "ST" {
+    @open[code.label] = OpenOutline { name }
+  } else if edit @open.get(code.label) is some(outline) {
+    @messages.append(replace(edit outline.due, []))
+  } else if code.suffix == "X" {
+    @messages.push("point {point.number} cancels {code.label}, which wasn't open")
+  } else {
+    @messages.push("{name} has no start code, so earlier points may be missing")
+    @open[code.label] = OpenOutline { name }
+  }
+
+  if code.suffix is "CL" | "EN" | "X" { _ = @open.swap_remove(code.label) }
+}
+
+fn doubtful_codes(points: [Point]) -> List<Text> {
+  var model = CodeModel {}
+  for point in points {
+    if point.is_deleted { model.add_deleted(point) } else { model.add_kept(point) }
+  }
+
+  model.messages
+}
+
+fn doubtful_outlines(measured: [Feature]) -> List<Text> {
+  measured.filter_map(feature => match feature.extent {
+    :flawed(flaw) => some("{feature.outline.name()} {flaw.text()}")
+    :length(_, some(number)) =>
+      some(recheck.Item.sharp_corner(feature.outline.name(), number).message())
+    :length(_, none) | :area(_) => none
+  })
+}
+
 test "just the doubtful codes and the doubtful outlines are to be rechecked" (steps: Steps) {
   parsed = Job.parse(job_text(steps))
-  var open = Map<Text, OpenOutline>(), expected = List<Text>()
-  for point in parsed.points {
-    label = if point.code.starts_with("p") { "P1" } else { point.code[..2] }
-    is_start = point.code.ends_with("ST")
-    if edit open.get(label) is some(outline) {
-      if point.is_deleted and is_start {
-        outline.due.push(
-          "{outline.name} runs on past the deleted start at point {point.number}, so it may be two "
-            + "outlines"
-        )
-      } else if not point.is_deleted and not is_start and point.code != "W1 C" {
-        expected.append(replace(edit outline.due, []))
-      }
-    }
-
-    if point.is_deleted { continue }
-    if point.code == "W1 C" {
-      expected.push("point {point.number} has the unknown code \"W1 C\", so it stands alone")
-    } else if point.code.ends_with("X") {
-      if not open.has(label) {
-        expected.push("point {point.number} cancels P1, which wasn't open")
-      }
-
-      _ = open.swap_remove(label)
-    } else if not point.code.starts_with("FIND") {
-      name = "{label} from point {point.number}"
-      if not open.has(label) and not is_start {
-        expected.push("{name} has no start code, so earlier points may be missing")
-      }
-
-      if is_start or not open.has(label) { open[label] = OpenOutline { name } }
-      if point.code.upper_ascii().last_bytes(2) is "CL" | "EN" { _ = open.swap_remove(label) }
-    }
-  }
-
   survey = Survey(parsed)
-  for feature in survey.features {
-    if feature.extent is :flawed(flaw) { expected.push("{feature.outline.name()} {flaw.text()}") }
-    if feature.extent is :length(_, some(number)) {
-      expected.push(recheck.Item.sharp_corner(feature.outline.name(), number).message())
-    }
-  }
-
-  expected += parsed.to_recheck.map(item => item.message())
+  expected = parsed.to_recheck.map(item => item.message())
+    + doubtful_codes(parsed.points)
+    + doubtful_outlines(survey.features)
   expect survey.to_recheck.map(item => item.message()).sorted() == expected.sorted()
 }
 
