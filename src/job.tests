@@ -1,3 +1,4 @@
+import ./sample_jobs { SampleJob, Small, Step, level_direction }
 import ./units { Meters }
 
 const controls = "JOB,Test\nCTL,A,100,200,50\nCTL,B,100,300,51\nCTL,C,130,240,52\n"
@@ -215,71 +216,60 @@ test "each DEL of a peg's point is listed once, however many names it has" {
   ]
 }
 
-type Small = Int where 0 <= it <= 3
-type Later = peg(Small) | correction(first: Small, last: Small, pole: Small) | deletion(Small)
+// These two narrow a Step to the kinds that bear on a test, so that those often come together.
+type PegStep = Step where it is :peg(_) | :height_correction(_, _, _) | :deletion(_)
+
+type LevelGroundStep = Step
+  where it is :shot(_, _)
+    | :pole(_)
+    | :height_correction(_, _, _)
+    | :deletion(_)
+    | :move(:on_a | :turned_on_a)
 
 // The shots may be numbered in any order. Each record is judged by the levels before and after it.
 test "just the changes to the level of a peg's point are listed, in the order shot" (
   numbers: [Small],
-  later: [Later],
+  steps: [PegStep],
 ) {
-  order = Set.of(numbers.map(number => Int(number)) + [2, 0, 3, 1]).keys()
-  var text = set_up + shots(order)
-  var pegs = Set<Int>(), expected = List<recheck.Item>()
-  for step in later {
-    before = Job.parse(text).points
-    line = text.count("\n") + 1
-    match step {
-      :peg(number) if before.any(point => point.number == number and point.is_deleted) => continue
-      :peg(number) => {
-        text.add("PEG,K{line},{number}\n")
-        pegs.add(number)
-      }
-      :correction(first, last, pole) => text.add("FIX,{first},{last},{pole - 1}.8\n")
-      :deletion(number) => text.add("DEL,{number}\n")
-    }
-
-    for at, point in Job.parse(text).points {
-      if pegs.has(point.number) and point.level() != before[at].level() {
+  var sample = SampleJob {}, expected = List<recheck.Item>()
+  order = Set.of(numbers.map(number => Int(number)) + [2, 0, 3, 1, 7, 5, 4, 6]).keys()
+  for number in order { sample.add_shot(number, level_direction, "") }
+  for step in steps {
+    before = Job.parse(sample.text).points
+    line = sample.next_line()
+    sample.add(step)
+    for at, point in Job.parse(sample.text).points {
+      if sample.pegs.has(point.number) and point.level() != before[at].level() {
         expected.push(:corrected_peg(line, point.number))
       }
     }
   }
 
-  expect Job.parse(text).to_recheck.filter(item => item is :corrected_peg(_, _)) == expected
+  expect Job.parse(sample.text).to_recheck.filter(item => item is :corrected_peg(_, _)) == expected
 }
-
-// A correction or a deletion counts back from the latest shot.
-type PoleStep = shot | pole(Small) | correction(Small, Small, pole: Small) | deletion(Small) | move
 
 // Every shot reads the same, so only their pole heights can give two of them different levels.
 test "a shot is listed just if it makes a step in level ground that no POLE explains" (
-  steps: [PoleStep],
+  steps: [LevelGroundStep],
 ) {
-  var text = set_up + shots([1, 2, 3, 4]), count = 4, has_new_pole = false
+  var sample = SampleJob { counts_back: true }, has_new_pole = false
   var expected = List<recheck.Item>()
+  for number in 1..=8 { sample.add_shot(number, level_direction, "") }
   for step in steps {
-    match step {
-      :shot => {
-        count += 1
-        text.add(shots([count]))
-        points = Job.parse(text).points
-        if not has_new_pole and points[count - 1].level() != points[count - 2].level() {
-          expected.push(:doubtful_pole(text.count("\n"), count))
-        }
+    if step is :shot(_, typed) {
+      line = sample.next_line()
+      sample.add(:shot(level_direction, typed))
+      latest = Job.parse(sample.text).points.reversed()
+      if not has_new_pole and latest[0].level() != latest[1].level() {
+        expected.push(:doubtful_pole(line, latest[0].number))
+      }
 
-        has_new_pole = false
-      }
-      :pole(height) => {
-        text.add("POLE,{height - 1}.8\n")
-        has_new_pole = true
-      }
-      :correction(first, last, pole) =>
-        text.add("FIX,{count - first},{count - last},{pole - 1}.8\n")
-      :deletion(back) => text.add("DEL,{count - back}\n")
-      :move => text.add("STN,A,1.5,C,0\n")
+      has_new_pole = false
+    } else {
+      sample.add(step)
+      if step is :pole(_) { has_new_pole = true }
     }
   }
 
-  expect Job.parse(text).to_recheck.filter(item => item is :doubtful_pole(_, _)) == expected
+  expect Job.parse(sample.text).to_recheck.filter(item => item is :doubtful_pole(_, _)) == expected
 }

@@ -35,7 +35,7 @@ fn expected_extent(feature: Feature) -> Text {
 // The columns' widths are left to examples/mill-lane.txt.
 test "the report shows all of a survey, each part under its heading" (steps: Steps) {
   survey = Survey(Job.parse(job_text(steps)))
-  uncorrected = Job.parse(job_text(steps.filter(step => step is not :recoding(_, _)))).points
+  uncorrected = Job.parse(job_text(steps.filter(step => step is not :code_correction(_, _)))).points
   var expected: List<Text> = ["Job: Sample", "Old reader: failed"]
   expected.push("Recheck before backfilling: {survey.to_recheck.size}")
   for item in survey.to_recheck { expected.push(item.message()) }

@@ -29,72 +29,119 @@ pub fn outline_code(code: Str) -> OutlineCode? {
   OutlineCode { label: label.replace("0", ""), suffix: suffix else "" }
 }
 
+// A POLE and a FIX share these heights, so that they often agree.
+pub table Pole | height: Str {
+  usual        | "1.8"
+  upside_down  | "-1.8"
+  short        | "0.8"
+  long         | "2.8"
+  nearly_usual | "1.801"
+}
+
+// The two setups on A leave the instrument at the same level.
+pub table Station | setup: Str {
+  on_a            | "A,1.5,B,0"
+  turned_on_a     | "A,1.5,B,30"
+  on_b            | "B,1.6,A,90"
+}
+
 pub type Step =
   | shot(direction: Small, Typed)
   | no_reading(Typed)
   | triangle(direction: Small)
   | line(direction: Small)
-  | pole(Small)
-  | move(is_at_a: Bool)
+  | pole(Pole)
+  | move(Station)
   | peg(number: Small)
   | move_by_peg(which: Small, is_backsight: Bool)
-  | correction(first: Small, last: Small, pole: Small)
-  | deletion(Small)
-  | recoding(number: Small, Typed)
+  | height_correction(first: Small, last: Small, Pole)
+  | deletion(number: Small)
+  | code_correction(number: Small, Typed)
   | blank
 
 pub type Steps = List<Step> where it.size <= 24
 
+// A shot in this direction has a zenith angle of 90.
+pub const level_direction = 5
+
 // The coordinates are too wide for the report's columns, and the levels are on both sides of zero.
 const opening = "JOB,Sample\nCTL,A,-39000000,5806000,0.2\nCTL,B,-39000010,5806000,-0.4\n"
-  + "STN,A,1.5,B,0\nPOLE,1.8\n"
+  + "STN,{Station.on_a.setup}\nPOLE,{Pole.usual.height}\n"
+
+// A job that's being written, which has no END yet.
+pub data SampleJob {
+  counts_back: Bool = false,  // whether a step's numbers count back from the latest shot
+  text: Text = opening,
+  numbers: List<Int> = [],  // of the shots, in order
+  pegs: List<Int> = [],     // the number in each PEG
+  deleted: Set<Int> = Set(),
+  move_count: Int = 0,
+}
+
+// The number of the line where the next step begins.
+pub fn SampleJob.next_line(self) -> Int { @text.count("\n") + 1 }
 
 // The shots are numbered from 1. A step that would refuse the job leaves its lines blank.
-pub fn job_text(steps: [Step], has_end: Bool = true) -> Text {
-  var text: Text = opening, count = 0, peg_count = 0, move_count = 0, deleted = Set<Int>()
-  for step in steps {
-    match step {
-      :shot(direction, typed) => add_shot(edit text, edit count, direction, typed.text)
-      :no_reading(typed) => {
-        count += 1
-        text.add("PT,{count},0,0,0.000,{typed.text}\n")
-      }
-      :triangle(direction) => for corner, code in ["T2 ST", "T2", "T2 CL"] {
-        add_shot(edit text, edit count, direction + corner, code)
-      }
-      :line(direction) => for corner, code in ["T2 ST", "T2", "T2 EN"] {
-        add_shot(edit text, edit count, direction + corner, code)
-      }
-      :pole(height) => text.add("POLE,{sign(height)}1.{height}\n")
-      :move(is_at_a) => text.add(if is_at_a { "STN,A,1.5,B,0\n" } else { "STN,B,1.6,A,90\n" })
-      :peg(number) if 1 <= number <= count and not deleted.has(number) => {
-        text.add("PEG,K{peg_count},{number}\n")
-        peg_count += 1
-      }
-      :move_by_peg(which, is_backsight) if peg_count > 0 => {
-        move_count += 1
-
-        // The other control point is too far from all earlier ones for the peg to be on it.
-        (peg, far) = ("K{which % peg_count}", "F{move_count}")
-        text.add("CTL,{far},-39000700,{5807000 + 1000 * move_count},3\n")
-        text.add(
-          if is_backsight { "STN,{far},1.4,{peg},30\n" } else { "STN,{peg},1.7,{far},200\n" }
-        )
-      }
-      :move_by_peg(_, _) => text.add("\n\n")
-      :correction(first, last, height) => {
-        text.add("FIX,{first},{last},{sign(height)}2.{height}\n")
-      }
-      :deletion(number) => {
-        text.add("DEL,{number}\n")
-        if number <= count { deleted.add(number) }
-      }
-      :recoding(number, typed) => text.add("CODE,{number},{typed.text}\n")
-      :blank | :peg(_) => text.add(" \r\n")
+pub fn SampleJob.add(edit self, step: Step) {
+  match step {
+    :shot(direction, typed) => @add_shot(@numbers.size + 1, direction, typed.text)
+    :no_reading(typed) => {
+      @numbers.push(@numbers.size + 1)
+      @add_record("PT,{@numbers.size},0,0,0.000,{typed.text}")
     }
+    :triangle(direction) => @add_outline(direction, ["T2 ST", "T2", "T2 CL"])
+    :line(direction) => @add_outline(direction, ["T2 ST", "T2", "T2 EN"])
+    :pole(pole) => @add_record("POLE,{pole.height}")
+    :move(station) => @add_record("STN,{station.setup}")
+    :peg(number) => @add_peg(@named(number))
+    :move_by_peg(which, is_backsight) => @move_by_peg(which, is_backsight)
+    :height_correction(first, last, pole) => {
+      @add_record("FIX,{@named(first)},{@named(last)},{pole.height}")
+    }
+    :deletion(number) => {
+      @add_record("DEL,{@named(number)}")
+      if @numbers.has(@named(number)) { @deleted.add(@named(number)) }
+    }
+    :code_correction(number, typed) => @add_record("CODE,{@named(number)},{typed.text}")
+    :blank => @add_record(" \r")
   }
+}
 
-  if has_end { text + "END\n" } else { text }
+pub fn SampleJob.add_shot(edit self, number: Int, direction: Int, code: Str) {
+  @numbers.push(number)
+  @add_record("PT,{number},{direction % 8 * 45},{85 + direction},{3 + direction % 2},{code}")
+}
+
+fn SampleJob.add_outline(edit self, direction: Int, corners: [Str]) {
+  for corner, code in corners { @add_shot(@numbers.size + 1, direction + corner, code) }
+}
+
+fn SampleJob.add_peg(edit self, number: Int) {
+  if not @numbers.has(number) or @deleted.has(number) { return @add(:blank) }
+  @add_record("PEG,K{@pegs.size},{number}")
+  @pegs.push(number)
+}
+
+fn SampleJob.move_by_peg(edit self, which: Small, is_backsight: Bool) {
+  if @pegs.is_empty() { return @text.add("\n\n") }
+  @move_count += 1
+
+  // The other control point is too far from all earlier ones for the peg to be on it.
+  (peg, far) = ("K{which % @pegs.size}", "F{@move_count}")
+  @add_record("CTL,{far},-39000700,{5807000 + 1000 * @move_count},3")
+  @add_record(if is_backsight { "STN,{far},1.4,{peg},30" } else { "STN,{peg},1.7,{far},200" })
+}
+
+fn SampleJob.named(self, number: Small) -> Int {
+  if @counts_back { @numbers.size - number } else { number }
+}
+
+fn SampleJob.add_record(edit self, record: Str) { @text.add("{record}\n") }
+
+pub fn job_text(steps: [Step], has_end: Bool = true) -> Text {
+  var sample = SampleJob {}
+  for step in steps { sample.add(step) }
+  if has_end { sample.text + "END\n" } else { sample.text }
 }
 
 // Keeps only the steps that leave a job clean.
@@ -102,14 +149,4 @@ pub fn clean_job_text(steps: [Step]) -> Text {
   job_text(
     steps.filter(step => step is :triangle(_) | :line(_) | :shot(_, :find) | :peg(_) | :blank)
   )
-}
-
-// Half of the poles are upside down.
-fn sign(height: Small) -> Str {
-  if height % 2 == 0 { "" } else { "-" }
-}
-
-fn add_shot(edit text: Text, edit count: Int, direction: Int, code: Str) {
-  count += 1
-  text.add("PT,{count},{direction % 8 * 45},{85 + direction},{3 + direction % 2},{code}\n")
 }

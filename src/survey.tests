@@ -18,9 +18,9 @@ fn doubtful_lines(steps: [Step]) -> List<Int> {
     shot_count += new_shots
     line += if step is :move_by_peg(_, _) { 2 } else { max(new_shots, 1) }
     is_doubtful = match step {
-      :correction(first, last, _) => not (1 <= first <= last <= shot_count)
+      :height_correction(first, last, _) => not (1 <= first <= last <= shot_count)
       :deletion(number) if pegs.has(number) => true
-      :deletion(number) | :recoding(number, _) => not (1 <= number <= shot_count)
+      :deletion(number) | :code_correction(number, _) => not (1 <= number <= shot_count)
       else => false
     }
 
@@ -172,7 +172,7 @@ test "correcting a code gives the same survey as typing it at the shot" (steps: 
 
 test "correcting a code changes nothing else about a point" (steps: Steps) {
   corrected = Job.parse(job_text(steps)).points
-  uncorrected = Job.parse(job_text(steps.filter(step => step is not :recoding(_, _)))).points
+  uncorrected = Job.parse(job_text(steps.filter(step => step is not :code_correction(_, _)))).points
   expect corrected.map(point => Point { ..point, code: "" })
     == uncorrected.map(point => Point { ..point, code: "" })
 }
