@@ -1,4 +1,5 @@
 // Writes jobs from generated steps, with so few places, labels and numbers that they often collide.
+import ./units { Meters }
 
 pub type Small = Int where 0 <= it <= 7
 
@@ -30,12 +31,12 @@ pub fn outline_code(code: Str) -> OutlineCode? {
 }
 
 // A POLE and a FIX share these heights, so that they often agree.
-pub table Pole | height: Str {
-  usual        | "1.8"
-  upside_down  | "-1.8"
-  short        | "0.8"
-  long         | "2.8"
-  nearly_usual | "1.801"
+pub table Pole | height: Meters {
+  usual        | 1.8
+  upside_down  | -1.8
+  short        | 0.8
+  long         | 2.8
+  nearly_usual | 1.801
 }
 
 // The two setups on A leave the instrument at the same level.

@@ -1,5 +1,6 @@
+import ./records { HeightCorrection }
 import ./report
-import ./sample_jobs { Small, Step, Steps, Typed, job_text, outline_code }
+import ./sample_jobs { Pole, SampleJob, Small, Step, Steps, Typed, job_text, outline_code }
 import ./units { Angle, Meters, Position }
 
 table shots_in(step: Step) -> Int {
@@ -8,31 +9,73 @@ table shots_in(step: Step) -> Int {
   else                          => 0
 }
 
-// The line numbers of the corrections, deletions and recodings that name a point which hasn't been
-// shot, or a backward range, and of the deletions of pegs.
-fn doubtful_lines(steps: [Step]) -> List<Int> {
-  var found = List<Int>(), shot_count = 0, line = 5
-  var pegs = Set<Int>(), deleted = Set<Int>()
-  for step in steps {
-    new_shots = shots_in(step)
-    shot_count += new_shots
-    line += if step is :move_by_peg(_, _) { 2 } else { max(new_shots, 1) }
-    is_doubtful = match step {
-      :height_correction(first, last, _) => not (1 <= first <= last <= shot_count)
-      :deletion(number) if pegs.has(number) => true
-      :deletion(number) | :code_correction(number, _) => not (1 <= number <= shot_count)
-      else => false
-    }
+// A model of what a job's records leave to recheck. `poles` has each shot's, from point 1.
+type RecordModel {
+  poles: List<Pole> = [],
+  pole: Pole = :usual,
+  has_new_pole: Bool = true,
+  pegs: Set<Int> = Set(),
+  deleted: Set<Int> = Set(),
+  items: List<recheck.Item> = [],
+}
 
-    if is_doubtful { found.push(line) }
-    match step {
-      :deletion(number) if number <= shot_count => deleted.add(number)
-      :peg(number) if 1 <= number <= shot_count and not deleted.has(number) => pegs.add(number)
-      else => {}
+fn RecordModel.was_shot(self, number: Int) -> Bool { 1 <= number <= @poles.size }
+
+fn RecordModel.add(edit self, step: Step, line: Int) {
+  match step {
+    :shot(_, _) | :no_reading(_) | :triangle(_) | :line(_) => {
+      if not @has_new_pole and @poles.last() != @pole {
+        @items.push(:doubtful_pole(line, @poles.size + 1))
+      }
+
+      @poles.grow_by(shots_in(step), @pole)
+      @has_new_pole = false
     }
+    :pole(pole) => {
+      @pole = pole
+      @has_new_pole = true
+    }
+    :height_correction(first, last, pole) => @correct_height(first, last, pole, line)
+    :peg(number) => if @was_shot(number) and not @deleted.has(number) { @pegs.add(number) }
+    :deletion(number) if not @was_shot(number) => @items.push(:nothing_to_delete(line, number))
+    :deletion(number) => {
+      @deleted.add(number)
+      if @pegs.has(number) { @items.push(:deleted_peg(line, number)) }
+    }
+    :code_correction(number, _) => {
+      if not @was_shot(number) { @items.push(:no_code_to_correct(line, number)) }
+    }
+    :move(_) | :move_by_peg(_, _) | :blank => {}
+  }
+}
+
+fn RecordModel.correct_height(edit self, first: Small, last: Small, pole: Pole, line: Int) {
+  if not (1 <= first <= last <= @poles.size) {
+    @items.push(:doubtful_height_correction(line, HeightCorrection {
+      first,
+      last,
+      pole: pole.height,
+    }))
   }
 
-  found
+  for number in first..=last {
+    if not @was_shot(number) { continue }
+    if @pegs.has(number) and @poles[number - 1] != pole {
+      @items.push(:corrected_peg(line, number))
+    }
+
+    @poles[number - 1] = pole
+  }
+}
+
+fn doubtful_records(steps: [Step]) -> List<recheck.Item> {
+  var model = RecordModel {}, sample = SampleJob {}
+  for step in steps {
+    model.add(step, sample.next_line())
+    sample.add(step)
+  }
+
+  model.items
 }
 
 // The claims on Job.parse say nothing of a job that's refused.
@@ -41,15 +84,7 @@ test "a valid job is accepted, and just its doubtful records are to be rechecked
   has_end: Bool,
 ) {
   listed = Survey(Job.parse(job_text(steps, has_end))).to_recheck
-  lines = listed.filter_map(item => match item {
-    :doubtful_height_correction(line, _)
-      | :nothing_to_delete(line, _)
-      | :no_code_to_correct(line, _) => some(line)
-    :deleted_peg(line, _) => some(line)
-    else => none
-  })
-
-  expect lines == doubtful_lines(steps)
+  expect listed.filter(item => item.message().starts_with("line ")) == doubtful_records(steps)
   expect listed.count(item => item is :no_end_record) == if has_end { 0 } else { 1 }
 }
 
@@ -69,6 +104,7 @@ test "just the shots with no reading that aren't deleted are listed, in order" (
   expect listed.map(item => place_on_list(item)).is_sorted()
 }
 
+// This is kept apart from the sections in recheck.stet, so that it checks them.
 table place_on_list(item: recheck.Item) -> Int {
   :doubtful_height_correction(_, _) or :no_code_to_correct(_, _) => 1
   :nothing_to_delete(_, _) or :deleted_peg(_, _) => 1
