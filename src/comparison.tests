@@ -3,8 +3,13 @@ import sim
 import ./broken_reader { BrokenReader }
 import ./sample_jobs { Steps, clean_job_text, job_text }
 
-const clean_job = "JOB,Test\nCTL,A,100,200,50\nCTL,B,100,300,51\nSTN,A,1.5,B,0\nPOLE,1.8\n"
-  + "PT,1,0,90,4,P1 ST\nPT,2,90,90,3,p01\nPT,3,45,80,2,FIND\nPT,4,270,90,3,P1 CL\nEND\n"
+const opening = "JOB,Test\nCTL,A,100,200,50\nCTL,B,100,300,51\nSTN,A,1.5,B,0\nPOLE,1.8\n"
+
+const clean_job =
+  opening + "PT,1,0,90,4,P1 ST\nPT,2,90,90,3,p01\nPT,3,45,80,2,FIND\nPT,4,270,90,3,P1 CL\nEND\n"
+
+const job_with_a_line =
+  opening + "PT,1,0,90,4,W1 ST\nPT,2,90,90,3,w01\nPT,3,45,80,2,FIND\nPT,4,270,90,3,W1 EN\nEND\n"
 
 fn compared(text: Str) -> Comparison {
   parsed = Job.parse(text)
@@ -71,8 +76,6 @@ test "an outline's label, points and area are compared" {
   expect messages_after(reading => reading.outlines[0].area = none)
     == ["the old reader gives P1 from point 1 no area"]
 }
-
-const job_with_a_line = clean_job.replace("P1 CL", "W1 EN").replace("P1", "W1").replace("p0", "w0")
 
 test "the old reader agrees on a line just if it has no last point and no area" {
   expect compared(job_with_a_line) == :agrees
