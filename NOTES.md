@@ -37,41 +37,31 @@
 - Only shots in a row at exactly one place, or a close exactly on the start, are one corner, and its
   first shot names it. A line that ends exactly on its start touches itself. Touching counts as
   crossing, and a crossing names the earliest edge that meets a later one, and the earliest that it
-  meets.
+  meets. In a closed outline, an edge's two neighbors are passed over.
 - Areas, lengths and angles are on the plan, from corners rounded to millimeters. An area is rounded
   to 0.001 m2, so a thin outline may get 0.000. A line's edges are added, and the sum is rounded once,
   to 0.001 m.
-- A line that can't be parsed or placed refuses the whole job, since later points may depend on it.
-  So does a point number that's used twice, or a control point that's given two sets of coordinates.
-- No field may hold a comma, so that two records that have run together are refused.
 - A job that isn't UTF-8 is refused with the first line that isn't, even if an earlier line has another
   fault, or the file stops inside a character.
-- Coordinates, lengths and pole heights are within 40,000 km of zero. A negative instrument height or
-  distance refuses the job.
-- The pole height carries over when the instrument moves.
-- Where height corrections overlap, the later one wins. One whose ends aren't both earlier points, in
-  order, still corrects the earlier points in its range, and is to be rechecked.
-- A missing `END`, and a `DEL` or a `CODE` of a point that hasn't been shot, are to be rechecked.
+- A `FIX` whose ends aren't both earlier points, in order, still corrects the earlier points in its
+  range.
 - A shot that goes back to a corrected pole height is listed even if it or the shot before it is
-  deleted, or the instrument moved between them. No later record takes it off the list, and a `FIX`
-  that comes after it never puts it there.
-- A shot may be a peg under several names, or if its outline is canceled, or its distance is 0. A `PEG`
-  is refused if its point's level is beyond 40,000 km, or if it's repeated after a `FIX` has changed
-  that level, since the name then has other coordinates.
-- After a `PEG`, each `DEL` of its point and each `FIX` that changes its level is one item to recheck.
-  That's so even if the point is already deleted, the peg was never used, a `CTL` had already given
-  that name the same figures, or the `FIX` puts back the level that the peg was given.
-- Codes may be in either case, and W01 is W1. A point has one code, so a shared corner is shot twice.
-- A point with an unknown or empty code stands alone, and is to be rechecked.
-- A label can be used again. Starting one that's still open leaves the earlier outline never closed.
-- Continuing, closing or ending a label that isn't open starts an outline, which may have an area or a
-  length. It's to be rechecked, even if it's later canceled. Canceling a label that isn't open cancels
-  only that point, and is to be rechecked.
+  deleted, or the instrument moved between them. Any `POLE` between the two shots clears it, even one
+  before the `FIX`. No later record takes it off the list, and a `FIX` that comes after it never puts
+  it there.
+- A shot may be a peg under several names, whatever its code, even if its outline is canceled or its
+  distance is 0. It's joined and shown as usual. A `PEG` is refused if its point's level is beyond
+  40,000 km, or if it's repeated after a `FIX` has changed that level, since the name then has other
+  coordinates.
+- A peg's point is listed once for each later `DEL` of it, and once for each later `FIX` that changes
+  its level. That's so even if the point is already deleted, the peg was never used, a `CTL` had already
+  given that name the same figures, or the `FIX` puts back the level that the peg was given.
+- An outline with no start code may still have an area or a length. A missing start or a deleted one is
+  listed even if the outline ends canceled. Canceling a label that isn't open cancels only that point.
 - A corrected point shows the code that was typed at the shot, and not that of an earlier `CODE`. It
   shows it whenever the text differs, even if only in case.
-- Any `CODE` keeps a job from being clean, even one that changes nothing. The report gives the first
-  reason that applies: a move, a new pole height, a `FIX`, a `CODE`, canceled points, and then
-  something to recheck.
-- The old reader's area may differ from ours by what a shift of 1 mm in each coordinate could cause.
-  If it fails, crashes or takes more than a minute, the report is still printed, and lists that to
-  recheck.
+- In the JSON, that code is the point's `"was"`, and a line has `"closed":false,"line":true` and then
+  any `"length"`.
+- Any `CODE` keeps a job from being clean, even one that changes nothing, but a `PEG` alone doesn't. The
+  report gives the first reason that applies: a move, a new pole height, a `FIX`, a `CODE`, canceled
+  points, and then something to recheck.

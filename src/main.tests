@@ -11,6 +11,8 @@ pub const one_point = "JOB,Test\nCTL,A,100,200,50\nCTL,B,100,300,51\nSTN,A,1.5,B
 
 pub const mill_lane: [u8] = embed "../examples/mill-lane.job"
 const mill_lane_report: [u8] = embed "../examples/mill-lane.txt"
+const north_field: [u8] = embed "../examples/north-field.job"
+const readme: [u8] = embed "../README.md"
 
 pub fn with_tool(scene: fn()) {
   scenarios.run(main, autostart: false, files: [("job", one_point)], scene)
@@ -61,6 +63,21 @@ test "a job with moves, corrections and mistakes gets its report, and exits with
     write_file("mill-lane.job", mill_lane)
     expect run_command("mill-lane.job")
       == CommandResult { exit_code: 1, stdout: mill_lane_report.utf8_lossy() }
+  })
+}
+
+// Lays text out as a block of README.md, with a blank line on each side.
+fn as_block(text: Str) -> Text {
+  lines = text.lines().map(line => if line.is_empty() { "\n" } else { "    {line}\n" })
+  "\n\n{lines.join("")}\n"
+}
+
+test "README.md shows a job and its whole report" with scenarios {
+  with_tool(() => {
+    result = run_command("", input: north_field)
+    expect result.exit_code == 1
+    expect readme.contains(as_block(north_field.utf8_lossy()))
+    expect readme.contains(as_block(result.stdout))
   })
 }
 
