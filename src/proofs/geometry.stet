@@ -63,6 +63,8 @@ proof fn edges_that_pass_share_a_point(a: Position, b: Position, c: Position, d:
     } else {
       // The edges are in line and their spans overlap, so one of them ends on the other.
       an_end_is_within(a, b, c, d)
+
+      // That end is the common point, and `is_along` says how far along the other edge it is.
       if is_within(a, b, c) {
         prove coincide(a, b, c, d, Fractions { ..along(a, b, c), t: 0 }) by { is_along(a, b, c) }
       } else if is_within(a, b, d) {
@@ -206,6 +208,8 @@ proof fn triangle_is_flat(ring: [Position], edge: Int, corner: Int) {
   spec a = ring[edge]
   spec b = ring[after(edge, 3)]
   spec p = ring[corner]
+
+  // The corner is on the edge, so it's in line with it.
   edges_that_share_a_point_pass(a, b, p, p)
 
   // These three are the whole ring.
