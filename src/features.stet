@@ -163,7 +163,7 @@ pub fn Feature.new(outline: Outline) -> Feature {
   feature_of(outline, extent)
 }
 
-// The proof of Feature's own claims takes a long search anywhere that it can see the measuring.
+// Without this helper, a plain `stet prove` gives up on Feature's own claims.
 fn feature_of(outline: Outline, extent: Extent) -> Feature {
   proved require if extent is :area(_) { is_sound_ring(outline) }
   proved require if was_ended_as_line(outline) {
